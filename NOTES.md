@@ -1,0 +1,22 @@
+# Notes
+
+## Open questions
+- **When the whites differ, should the source's white become the target's?** SPEC.md promises equal
+  outputs only for a shared white, so it doesn't. Every color keeps its coordinates, both whites
+  count as equally bright, and gray keeps the source's tint. There's no chromatic adaptation.
+- **Which word has the "word size"?** It's taken to be a coefficient's, sign included. Inputs have
+  the same size unless the user gives another.
+- **Is a white on an edge of its triangle outside it?** It's refused, since a primary would have to
+  be dark in full white, and no matrix could convert to that panel.
+- **How should the colors that can't be shown be listed?** There are endlessly many, so the report
+  lists those among red, green, blue, yellow, cyan, magenta and white. Every other source color is
+  a mix of these and black.
+
+## Rules that must always hold
+1. The exact matrix makes the target give off the same light as the source, with no rounding.
+2. When two panels share a white, equal inputs always give exactly equal outputs.
+3. Every coefficient fits the word.
+4. No valid input overflows the stated accumulator.
+5. No valid input is further off than the stated worst error.
+6. Primaries on one line, or a white outside their triangle, are refused with the reason.
+7. A color that's listed really can't be shown, and if none is listed, every source color can be.
