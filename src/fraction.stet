@@ -1,0 +1,53 @@
+// Exact fractions of any size, and how they're read and printed.
+import big { Integer, Nat }
+import system
+
+// A fraction needn't be in lowest terms, so `==` doesn't compare values. Only `text` reduces one.
+pub data Fraction { numerator: Integer, denominator: Integer } where denominator.sign() > 0
+
+pub fn Fraction.of(numerator: Int, denominator: Int) -> Fraction {
+  require denominator > 0
+
+  Fraction { numerator: Integer.from_int(numerator), denominator: Integer.from_int(denominator) }
+}
+
+// Reads a decimal such as -0.077 or a fraction such as 1/3, and keeps every digit.
+pub fn parse(text: Str) -> Fraction? {
+  if text.cut('/') is (above, some(below)) {
+    numerator = try Integer.parse_decimal(above, system.no_limit)
+    denominator = (try Nat.parse_decimal(below, system.no_limit)).to_integer()
+    if denominator.is_zero() { return none }
+    return Fraction { numerator, denominator }
+  }
+
+  (whole, after_point) = text.cut('.')
+  places = after_point else ""
+  if not places.bytes.all(byte => byte.is_digit()) { return none }
+  numerator = try Integer.parse_decimal("{whole}{places}", system.no_limit)
+  Fraction { numerator, denominator: power_of_ten(places.size) }
+}
+
+fn power_of_ten(exponent: Size) -> Integer { Integer.from_int(10).pow(exponent) }
+
+// The fraction in lowest terms, or just the numerator if it's a whole number.
+pub fn Fraction.text(self) -> Text {
+  common = @numerator.magnitude.gcd(@denominator.magnitude).to_integer()
+  numerator = divide(@numerator, common, :down)
+  denominator = divide(@denominator, common, :down)
+  if denominator.to_int() == 1 { "{numerator}" } else { "{numerator}/{denominator}" }
+}
+
+// The nearest decimal with this many places. A negative number keeps its sign, however small it is.
+pub fn Fraction.to_fixed(self, places: Size) -> Text {
+  require places > 0
+
+  units = divide(@numerator.abs().mul(power_of_ten(places)), @denominator, :half_up)
+  digits = units.decimal().pad_start(places + 1, '0')
+  point = digits.size - places
+  sign = if @numerator.negative { "-" } else { "" }
+  "{sign}{digits[..point]}.{digits[point..]}"
+}
+
+fn divide(dividend: Integer, divisor: Integer, rounding: Round) -> Integer {
+  dividend.div_rounded(divisor, rounding) else panic("the divisor isn't 0")
+}
