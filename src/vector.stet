@@ -27,6 +27,12 @@ pub spec fn mixed(columns: [Vector; 3], weights: Vector, axis: Axis) -> Int {
     + columns[2][axis].value() * weights[2].value()
 }
 
+pub fn is_negative(number: Integer) -> Bool {
+  claim result == (number.value() < 0)
+
+  number.compare(Integer.from_int(0)) < 0
+}
+
 pub fn scale(vector: Vector, factor: Integer) -> Vector {
   claim every axis in 0..3 {
     result[axis].value() == vector[axis].value() * factor.value()

@@ -1,0 +1,17 @@
+// Panels for the tests of several modules.
+import ./fraction
+import ./panel { Measurements, Panel, Point }
+
+// The x and y of red, green, blue and white.
+pub const bt709 = "0.64 0.33  0.30 0.60  0.15 0.06  0.3127 0.3290"
+pub const bt2020 = "0.708 0.292  0.170 0.797  0.131 0.046  0.3127 0.3290"
+pub const dci_p3 = "0.680 0.320  0.265 0.690  0.150 0.060  0.314 0.351"
+pub const cie_xyz = "1 0  0 1  0 0  1/3 1/3"
+
+pub fn measurements(coordinates: Str) -> Measurements {
+  numbers = coordinates.words().map(word => fraction.parse(word) else panic("not a number"))
+  points = numbers.chunks(2).map(pair => Point { x: pair[0], y: pair[1] })
+  Measurements { primaries: [points[0], points[1], points[2]], white: points[3] }
+}
+
+pub fn panel_of(coordinates: Str) -> Panel { Panel(measurements(coordinates)) }
