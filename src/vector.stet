@@ -10,6 +10,10 @@ pub fn of(parts: [Int; 3]) -> Vector {
   [Integer.from_int(parts[0]), Integer.from_int(parts[1]), Integer.from_int(parts[2])]
 }
 
+pub spec fn total(vector: Vector) -> Int {
+  vector[0].value() + vector[1].value() + vector[2].value()
+}
+
 // The signed volume that three vectors span, by the rule of Sarrus.
 pub spec fn volume(a: Vector, b: Vector, c: Vector) -> Int {
   a[0].value() * b[1].value() * c[2].value()
@@ -42,7 +46,7 @@ pub fn scale(vector: Vector, factor: Integer) -> Vector {
 }
 
 pub fn sum(vector: Vector) -> Integer {
-  claim result.value() == vector[0].value() + vector[1].value() + vector[2].value()
+  claim result.value() == total(vector)
 
   vector[0].add(vector[1]).add(vector[2])
 }
