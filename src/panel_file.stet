@@ -1,0 +1,55 @@
+// Reads a panel's measurements from lines such as `red 0.640 0.330`.
+import ./fraction
+import ./panel { Measurements, Point }
+
+pub type Label = red | green | blue | white
+
+pub type Mistake = on_line(Int, LineMistake) | missing(Label)
+pub type LineMistake = wrong_shape | unknown_label | bad_x | bad_y | repeated(Label)
+
+pub fn Mistake.reason(self) -> Text {
+  match self {
+    :on_line(number, mistake) => "line {number}: {mistake.reason()}"
+    :missing(label) => "there's no line for {label.name}"
+  }
+}
+
+fn LineMistake.reason(self) -> Text {
+  match self {
+    :wrong_shape => "expected a color and its x and y, as in: red 0.640 0.330"
+    :unknown_label => "the color has to be red, green, blue or white"
+    :bad_x => "x has to be a decimal such as 0.640, or a fraction such as 1/3"
+    :bad_y => "y has to be a decimal such as 0.330, or a fraction such as 1/3"
+    :repeated(label) => "{label.name} is given twice"
+  }
+}
+
+pub fn parse(contents: [u8]) -> Measurements {
+  // Lossy, so that a comment may be in any encoding. Some editors begin with a byte-order mark.
+  text = contents.utf8_lossy()
+  var points = Map<Label, Point>()
+  for index, line in text.trim_prefix("\u{feff}").lines() {
+    read_line(edit points, line) catch mistake { fail Mistake.on_line(index + 1, mistake) }
+  }
+
+  Measurements {
+    primaries: [point_for(points, :red), point_for(points, :green), point_for(points, :blue)],
+    white: point_for(points, :white),
+  }
+}
+
+fn read_line(edit points: Map<Label, Point>, line: Str) {
+  (content, _) = line.cut('#')
+  if content.is_blank() { return }
+
+  [name, x_text, y_text] = content.words().list() else fail LineMistake.wrong_shape
+  label = Label.from_name(name.lower_ascii()) else fail LineMistake.unknown_label
+  if points.has(label) { fail LineMistake.repeated(label) }
+  x = fraction.parse(x_text) else fail LineMistake.bad_x
+  y = fraction.parse(y_text) else fail LineMistake.bad_y
+  points[label] = Point { x, y }
+}
+
+fn point_for(points: Map<Label, Point>, label: Label) -> Point {
+  points.get(label) else fail Mistake.missing(label)
+}

@@ -1,0 +1,32 @@
+import ./samples
+
+const plain = "red 0.64 0.33\ngreen 0.30 0.60\nblue 0.15 0.06\nwhite 0.3127 0.3290\n"
+
+expect parse(plain) == samples.measurements(samples.bt709)
+
+test "order, case, spacing, comments, CR LF and a byte-order mark don't matter" {
+  messy = "\u{feff}White\t0.3127  0.3290 # D65\r\n\r\n blue 0.15 0.06\r\nRED 0.64 0.33\r\n"
+  expect parse(concat([messy, "green 0.30 0.60 # 25 ", [u8(0xb0)], "C"])) == parse(plain)
+}
+
+test "a mistake is reported with its line" {
+  expect parse("# panel 7\n\nred 0.64") fails :on_line(3, :wrong_shape)
+  expect parse("red 0.64 0.33 21.3") fails :on_line(1, :wrong_shape)
+  expect parse("cyan 0.2 0.3") fails :on_line(1, :unknown_label)
+  expect parse("red 0,64 0.33") fails :on_line(1, :bad_x)
+  expect parse("red 0.64 1/0") fails :on_line(1, :bad_y)
+  expect parse("{plain}green 0.30 0.60") fails :on_line(5, :repeated(:green))
+}
+
+test "all four colors are needed" {
+  label = each(Label.all)
+  expect parse(plain.replace(label.name, "#")) fails :missing(found) and found == label
+  expect parse("") fails :missing(:red)
+}
+
+test "a damaged file is read or refused, with no panic" (position: u8, new_byte: u8?) {
+  var contents = copy plain.bytes
+  index = Int(position) % contents.size
+  if new_byte is some(byte) { contents[index] = byte } else { contents.truncate(index) }
+  _ = panel.Panel(parse(contents)) catch _ { return }
+}
