@@ -1,0 +1,11 @@
+Exact matrix, for linear light
+                              red in                 green in                  blue in
+  red out      2785571537/1677558947    -985802650/1677558947    -122209940/1677558947
+  green out  -4638020506/37238079773  42187016744/37238079773   -310916465/37238079773
+  blue out      -97469024/5369968309  -3780738464/37589778163  42052799795/37589778163
+
+The same, to six places
+                red in   green in    blue in
+  red out     1.660491  -0.587641  -0.072850
+  green out  -0.124550   1.132900  -0.008349
+  blue out   -0.018151  -0.100579   1.118730
