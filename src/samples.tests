@@ -1,6 +1,10 @@
 // Panels for the tests of several modules.
+import arrays
+import big { Integer }
+import ./conversion { Matrix }
 import ./fraction
 import ./panel { Measurements, Panel, Point }
+import ./vector
 
 // The x and y of red, green, blue and white.
 pub const bt709 = "0.64 0.33  0.30 0.60  0.15 0.06  0.3127 0.3290"
@@ -15,3 +19,18 @@ pub fn measurements(coordinates: Str) -> Measurements {
 }
 
 pub fn panel_of(coordinates: Str) -> Panel { Panel(measurements(coordinates)) }
+
+// A matrix that's small enough to check by brute force, in plain Ints.
+pub data SmallMatrix { rows: [[i8; 3]; 3], denominator: Denominator }
+pub type Denominator = Int where 1 <= it <= 100
+
+pub fn SmallMatrix.exact(self) -> Matrix {
+  rows = arrays.map(@rows, row => vector.of(arrays.map(row, number => Int(number))))
+  Matrix { rows, denominator: Integer.from_int(@denominator) }
+}
+
+pub fn matrix_of(source: Str, target: Str) -> Matrix {
+  conversion.between(panel_of(source), panel_of(target))
+}
+
+pub fn int(number: Integer) -> Int { number.to_int() else panic("it fits in an Int") }

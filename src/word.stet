@@ -1,0 +1,28 @@
+// Sizes of the words that hold coefficients, inputs and sums.
+import big { Integer, power }
+import ./vector { is_negative }
+
+// Whether a two's complement word with this many bits can hold the number.
+pub spec fn fits(number: Int, bits: Int) -> Bool {
+  bits >= 1 and -power(2, bits - 1) <= number < power(2, bits - 1)
+}
+
+// The size of the smallest two's complement word that holds the number.
+pub fn signed_bits(number: Integer) -> Size {
+  claim every bits: Int { fits(number.value(), bits) == (bits >= result) } by {
+    big.power_of_two_is_monotonic(result - 1, bits - 1)
+    if bits < result { big.power_of_two_is_monotonic(bits - 1, result - 2) }
+  }
+
+  size = if is_negative(number) { number.add_int(1).neg() } else { number }
+  size.magnitude.bit_length() + 1
+}
+
+test "the ends of a word's range fit, and the next numbers don't" {
+  bits = each(1..=62)
+  limit = 1 << (bits - 1)
+  expect signed_bits(Integer.from_int(limit - 1)) == bits
+  expect signed_bits(Integer.from_int(-limit)) == bits
+  expect signed_bits(Integer.from_int(limit)) == bits + 1
+  expect signed_bits(Integer.from_int(-limit - 1)) == bits + 1
+}
