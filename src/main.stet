@@ -2,16 +2,23 @@
 import cli
 import io
 import system
+import ./coefficients
 import ./conversion
 import ./panel { Panel }
 import ./panel_file
 import ./report
 
-// Derives the exact matrix from the SOURCE panel to the TARGET panel.
+// Derives the matrix from the SOURCE panel to the TARGET panel, and integers that keep gray.
 // Each file has lines for red, green, blue and white, such as: red 0.640 0.330
-data Options { source: cli.File, target: cli.File }
+data Options {
+  source: cli.File,
+  target: cli.File,
+  bits: Bits,  // the size of a coefficient's word, sign included
+}
 
-Options is cli.Cli { source as "SOURCE", target as "TARGET" }
+type Bits = u32 where it >= 1, "has to be 1 or more"
+
+Options is cli.Cli { source as "SOURCE", target as "TARGET", bits as "--bits N" }
 
 // The ways that a run can fail. Each one holds the message for the user.
 type Failure = refused(Text) | bad_input(Text) | write_failed(Text)
@@ -29,7 +36,14 @@ fn read_panel(file: cli.File) -> Panel {
 fn run(options: Options) {
   source = read_panel(options.source)
   target = read_panel(options.target)
-  output = report.text(conversion.between(source, target))
+  exact = conversion.between(source, target)
+  chosen = coefficients.choose(exact, options.bits) catch e {
+    fail Failure.refused(
+      "the coefficients need at least {e.needed_bits} bits, and --bits is {options.bits}"
+    )
+  }
+
+  output = report.text(exact, chosen, options.bits)
   io.with_stdout(printer => printer(output)) catch e {
     fail Failure.write_failed("the output is incomplete: {e.text()}")
   }

@@ -21,12 +21,29 @@ fn failure(exit_code: u8, message: Str) -> CommandResult {
 
 test "the whole report" with scenarios {
   with_tool(() => {
-    expect run_command("2020 709") == CommandResult { stdout: bt2020_to_bt709.utf8_lossy() }
+    expect run_command("2020 709 --bits 12")
+      == CommandResult { stdout: bt2020_to_bt709.utf8_lossy() }
+  })
+}
+
+test "the report says when the whites differ" with scenarios {
+  with_tool(() => {
+    expect run_command("p3 709 --bits 12").stdout.contains(
+      "Gray: the whites differ\n  The rows add up to 907, 1074 and 875, where 1024 stands for 1.\n"
+    )
+  })
+}
+
+test "a word size that won't do is refused" with scenarios {
+  with_tool(() => {
+    expect run_command("2020 709 --bits 2")
+      == failure(1, "the coefficients need at least 3 bits, and --bits is 2")
+    expect run_command("2020 709 {each("", "--bits 0", "--bits -3", "--bits 1.5")}").exit_code == 2
   })
 }
 
 test "either panel is refused, with its name and the reason" with scenarios {
-  arguments = each("bad 709", "709 bad")
+  arguments = each("bad 709 --bits 12", "709 bad --bits 12")
   with_tool(() => {
     write_file("bad", "red 0.1 0.1\ngreen 0.2 0.2\nblue 0.3 0.3\nwhite 0.2 0.3")
     expect run_command(arguments)
@@ -54,16 +71,16 @@ test "either panel is refused, with its name and the reason" with scenarios {
 
 test "a file that can't be read or understood exits with 2" with scenarios {
   with_tool(() => {
-    expect run_command("709 gone") == failure(2, "gone: no such file or folder")
+    expect run_command("709 gone --bits 12") == failure(2, "gone: no such file or folder")
 
     write_file("typo", "red 0.64 0.33\nred 0.3 0.6")
-    expect run_command("709 typo") == failure(2, "typo: line 2: red is given twice")
+    expect run_command("709 typo --bits 12") == failure(2, "typo: line 2: red is given twice")
   })
 }
 
 test "a reader that goes away ends the tool with 141" with scenarios {
   with_tool(() => {
-    process = start_command("709 2020")
+    process = start_command("709 2020 --bits 12")
     process.close_output()
     expect process.wait_for_exit(1m) == 141
   })

@@ -1,10 +1,21 @@
 // Words the results for a person to read.
+import big { Integer }
 import unicode
+import ./coefficients { Coefficients }
 import ./conversion { Matrix }
 import ./panel { channel_names }
 import ./vector { Axis }
 
-pub fn text(exact: Matrix) -> Text { [exact_section(exact), decimal_section(exact)].join("\n") }
+pub fn text(exact: Matrix, chosen: Coefficients, bits: Size) -> Text {
+  sections = [
+    exact_section(exact),
+    decimal_section(exact),
+    integer_section(chosen, bits),
+    gray_section(chosen),
+  ]
+
+  sections.join("\n")
+}
 
 fn exact_section(exact: Matrix) -> Text {
   "Exact matrix, for linear light\n" + grid((row, column) => exact.entry(row, column).text())
@@ -12,6 +23,24 @@ fn exact_section(exact: Matrix) -> Text {
 
 fn decimal_section(exact: Matrix) -> Text {
   "The same, to six places\n" + grid((row, column) => exact.entry(row, column).to_fixed(6))
+}
+
+fn integer_section(chosen: Coefficients, bits: Size) -> Text {
+  "Integer matrix, in signed {bits}-bit words\n"
+    + grid((row, column) => chosen.rows[row][column].decimal())
+    + "  out = (row's sum of coefficient * in, plus {chosen.half()}) >> {chosen.shift}\n"
+}
+
+fn gray_section(chosen: Coefficients) -> Text {
+  one = Integer.from_int(1).shl(chosen.shift)
+  sums = chosen.rows.map(row => vector.sum(row))
+  if sums.all(sum => sum == one) {
+    return "Gray: exact\n  Every row adds up to {one}, so equal inputs come out unchanged.\n"
+  }
+
+  "Gray: the whites differ\n"
+    + "  The rows add up to {sums[0]}, {sums[1]} and {sums[2]}, where {one} stands for 1.\n"
+    + "  Each is the nearest sum to the source's white.\n"
 }
 
 // Lays out a matrix, with a row for each output and a column for each input.

@@ -9,3 +9,13 @@ The same, to six places
   red out     1.660491  -0.587641  -0.072850
   green out  -0.124550   1.132900  -0.008349
   blue out   -0.018151  -0.100579   1.118730
+
+Integer matrix, in signed 12-bit words
+             red in  green in  blue in
+  red out      1700      -602      -74
+  green out    -127      1160       -9
+  blue out      -19      -103     1146
+  out = (row's sum of coefficient * in, plus 512) >> 10
+
+Gray: exact
+  Every row adds up to 1024, so equal inputs come out unchanged.
