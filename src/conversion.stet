@@ -3,7 +3,7 @@ part proofs/conversion
 
 import big { Integer }
 import ./fraction { Fraction }
-import ./panel { Panel, white_light }
+import ./panel { Panel, Point, has_white, is_same_point, white_light }
 import ./vector { Axis, Vector, volume }
 
 // A row gives one output channel. All nine entries share the denominator.

@@ -57,10 +57,18 @@ pub spec fn is_at(x: Int, y: Int, z: Int, point: Point) -> Bool {
     and y * point.y.denominator.value() == point.y.numerator.value() * (x + y + z)
 }
 
+pub spec fn has_white(panel: Panel, point: Point) -> Bool {
+  lights = panel.lights
+  is_at(white_light(lights, 0), white_light(lights, 1), white_light(lights, 2), point)
+}
+
 // The numerator of `to - from`, over the product of their denominators.
 spec fn gap(from: Fraction, to: Fraction) -> Int {
   to.numerator.value() * from.denominator.value() - from.numerator.value() * to.denominator.value()
 }
+
+// Whether the coordinates have the same values, however they're written.
+pub spec fn is_same_point(a: Point, b: Point) -> Bool { gap(a.x, b.x) == 0 and gap(a.y, b.y) == 0 }
 
 // (bx - ax)(cy - ay) - (by - ay)(cx - ax), times all six denominators. It's positive if the path
 // from a through b to c turns left, and 0 if the points lie on one line.
@@ -115,10 +123,7 @@ pub fn Panel.new(measured: Measurements) -> Panel {
     }
   }
 
-  claim if succeeds {
-    lights = result.lights
-    is_at(white_light(lights, 0), white_light(lights, 1), white_light(lights, 2), measured.white)
-  }
+  claim if succeeds { has_white(result, measured.white) }
 
   [red, green, blue] = measured.primaries
   directions = [red.direction(), green.direction(), blue.direction()]

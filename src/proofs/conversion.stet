@@ -120,3 +120,61 @@ proof fn white_is_kept(matrix: Matrix, source: Panel, target: Panel) {
   prove vector.total(matrix.rows[1]) == matrix.denominator.value()
   prove vector.total(matrix.rows[2]) == matrix.denominator.value()
 }
+
+pub proof fn same_point_is_shared(source: Panel, target: Panel, a: Point, b: Point) {
+  require has_white(source, a), has_white(target, b), is_same_point(a, b)
+  claim share_white(source, target)
+
+  (sx, sy, sz) =
+    (white_light(source.lights, 0), white_light(source.lights, 1), white_light(source.lights, 2))
+  (tx, ty, tz) =
+    (white_light(target.lights, 0), white_light(target.lights, 1), white_light(target.lights, 2))
+  same_share(sx, sx + sy + sz, tx, tx + ty + tz, a.x, b.x)
+  same_share(sy, sx + sy + sz, ty, tx + ty + tz, a.y, b.y)
+  same_ratio(sx, sy, sx + sy + sz, tx, ty, tx + ty + tz)
+}
+
+proof fn same_share(
+  part: Int,
+  whole: Int,
+  other_part: Int,
+  other_whole: Int,
+  a: Fraction,
+  b: Fraction,
+) {
+  require part * a.denominator.value() == a.numerator.value() * whole
+  require other_part * b.denominator.value() == b.numerator.value() * other_whole
+  require b.numerator.value() * a.denominator.value() == a.numerator.value() * b.denominator.value()
+  claim part * other_whole == other_part * whole
+
+  multiply_both_sides(
+    part * a.denominator.value(),
+    a.numerator.value() * whole,
+    other_whole * b.denominator.value(),
+  )
+  multiply_both_sides(
+    other_part * b.denominator.value(),
+    b.numerator.value() * other_whole,
+    whole * a.denominator.value(),
+  )
+  multiply_both_sides(
+    b.numerator.value() * a.denominator.value(),
+    a.numerator.value() * b.denominator.value(),
+    whole * other_whole,
+  )
+  cancel(part * other_whole, other_part * whole, a.denominator.value() * b.denominator.value())
+}
+
+proof fn same_ratio(x: Int, y: Int, whole: Int, other_x: Int, other_y: Int, other_whole: Int) {
+  require whole > 0, x * other_whole == other_x * whole, y * other_whole == other_y * whole
+  claim x * other_y == other_x * y
+
+  multiply_both_sides(x * other_whole, other_x * whole, y)
+  multiply_both_sides(y * other_whole, other_y * whole, x)
+  cancel(x * other_y, other_x * y, whole)
+}
+
+proof fn cancel(a: Int, b: Int, factor: Int) {
+  require factor > 0, a * factor == b * factor
+  claim a == b
+}

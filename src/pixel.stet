@@ -1,0 +1,59 @@
+// How a television uses the coefficients, as the report tells it to. The command converts no pixels
+// itself, so this is only for claims.
+import big { Integer, power }
+import ./coefficients { Coefficients }
+import ./conversion
+import ./panel { Measurements, Panel }
+import ./vector { Axis, Vector }
+
+pub spec fn weighted_sum(row: Vector, input: Vector) -> Int {
+  row[0].value() * input[0].value()
+    + row[1].value() * input[1].value()
+    + row[2].value() * input[2].value()
+}
+
+pub spec fn output(chosen: Coefficients, channel: Axis, input: Vector) -> Int {
+  one = power(2, chosen.shift)
+  (weighted_sum(chosen.rows[channel], input) + one / 2).floor_div(one)
+}
+
+pub spec fn leaves_gray_unchanged(chosen: Coefficients, level: Integer) -> Bool {
+  every channel in 0..3 {
+    output(chosen, channel, [level, level, level]) == level.value()
+  }
+}
+
+// From the measurements to the pixel: with a shared white, every gray comes out as it went in.
+pub proof fn gray_stays_gray(
+  source: Measurements,
+  target: Measurements,
+  bits: Size,
+  level: Integer,
+) {
+  require panel.is_same_point(source.white, target.white)
+  claim if Panel(source) returns from
+      and Panel(target) returns to
+      and coefficients.choose(conversion.between(from, to), bits) returns chosen {
+    leaves_gray_unchanged(chosen, level)
+  }
+
+  if Panel(source) returns from
+      and Panel(target) returns to
+      and coefficients.choose(conversion.between(from, to), bits) returns chosen {
+    conversion.same_point_is_shared(from, to, source.white, target.white)
+    level_is_kept(chosen, level)
+  }
+}
+
+proof fn level_is_kept(chosen: Coefficients, level: Integer) {
+  require coefficients.keeps_gray(chosen)
+  claim leaves_gray_unchanged(chosen, level)
+
+  one = power(2, chosen.shift)
+  prove every channel in 0..3 {
+    output(chosen, channel, [level, level, level]) == level.value()
+  } by {
+    multiply_both_sides(vector.total(chosen.rows[channel]), one, level.value())
+    prove weighted_sum(chosen.rows[channel], [level, level, level]) == level.value() * one
+  }
+}
