@@ -13,12 +13,15 @@ import ./report
 data Options {
   source: cli.File,
   target: cli.File,
-  bits: Bits,  // the size of a coefficient's word, sign included
+  bits: Bits,         // the size of a coefficient's word, sign included
+  input_bits: Bits?,  // the size of an unsigned input (default: the same as --bits)
 }
 
 type Bits = u32 where it >= 1, "has to be 1 or more"
 
-Options is cli.Cli { source as "SOURCE", target as "TARGET", bits as "--bits N" }
+Options is cli.Cli {
+  source as "SOURCE", target as "TARGET", bits as "--bits N", input_bits as "--input-bits N"
+}
 
 // The ways that a run can fail. Each one holds the message for the user.
 type Failure = refused(Text) | bad_input(Text) | write_failed(Text)
@@ -43,7 +46,7 @@ fn run(options: Options) {
     )
   }
 
-  output = report.text(exact, chosen, options.bits)
+  output = report.text(exact, chosen, options.bits, options.input_bits else options.bits)
   io.with_stdout(printer => printer(output)) catch e {
     fail Failure.write_failed("the output is incomplete: {e.text()}")
   }

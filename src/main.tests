@@ -21,7 +21,7 @@ fn failure(exit_code: u8, message: Str) -> CommandResult {
 
 test "the whole report" with scenarios {
   with_tool(() => {
-    expect run_command("2020 709 --bits 12")
+    expect run_command("2020 709 --bits 12 --input-bits 10")
       == CommandResult { stdout: bt2020_to_bt709.utf8_lossy() }
   })
 }
@@ -31,6 +31,13 @@ test "the report says when the whites differ" with scenarios {
     expect run_command("p3 709 --bits 12").stdout.contains(
       "Gray: the whites differ\n  The rows add up to 907, 1074 and 875, where 1024 stands for 1.\n"
     )
+  })
+}
+
+test "inputs are as wide as the word, unless the user says otherwise" with scenarios {
+  with_tool(() => {
+    expect run_command("2020 709 --bits 9") == run_command("2020 709 --bits 9 --input-bits 9")
+    expect run_command("2020 709 --bits 9 --input-bits 0").exit_code == 2
   })
 }
 

@@ -1,17 +1,19 @@
 // Words the results for a person to read.
 import big { Integer }
 import unicode
+import ./accumulator
 import ./coefficients { Coefficients }
 import ./conversion { Matrix }
 import ./panel { channel_names }
 import ./vector { Axis }
 
-pub fn text(exact: Matrix, chosen: Coefficients, bits: Size) -> Text {
+pub fn text(exact: Matrix, chosen: Coefficients, bits: Size, input_bits: Size) -> Text {
   sections = [
     exact_section(exact),
     decimal_section(exact),
     integer_section(chosen, bits),
     gray_section(chosen),
+    accumulator_section(chosen, input_bits),
   ]
 
   sections.join("\n")
@@ -41,6 +43,12 @@ fn gray_section(chosen: Coefficients) -> Text {
   "Gray: the whites differ\n"
     + "  The rows add up to {sums[0]}, {sums[1]} and {sums[2]}, where {one} stands for 1.\n"
     + "  Each is the nearest sum to the source's white.\n"
+}
+
+fn accumulator_section(chosen: Coefficients, input_bits: Size) -> Text {
+  needed = accumulator.needed(chosen, input_bits)
+  "Accumulator: {needed.bits} bits, signed\n"
+    + "  With {input_bits}-bit inputs, sums in any order stay from {needed.lowest} to {needed.highest}.\n"
 }
 
 // Lays out a matrix, with a row for each output and a column for each input.

@@ -34,3 +34,8 @@ pub fn matrix_of(source: Str, target: Str) -> Matrix {
 }
 
 pub fn int(number: Integer) -> Int { number.to_int() else panic("it fits in an Int") }
+
+pub fn every_input(input_bits: Size) -> List<[Int; 3]> {
+  levels = 1 << input_bits
+  List.filled_by(levels.pow(3), at => [at % levels, at / levels % levels, at / levels / levels])
+}

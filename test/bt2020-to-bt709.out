@@ -19,3 +19,6 @@ Integer matrix, in signed 12-bit words
 
 Gray: exact
   Every row adds up to 1024, so equal inputs come out unchanged.
+
+Accumulator: 22 bits, signed
+  With 10-bit inputs, sums in any order stay from -691548 to 1739612.

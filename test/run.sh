@@ -20,11 +20,11 @@ expect_text() {
 
 cp "$(dirname "$0")"/../panels/*.txt "$(dirname "$0")"/*.out .
 
-expect_exit 0 "$PROGRAM" bt2020.txt bt709.txt --bits 12
+expect_exit 0 "$PROGRAM" bt2020.txt bt709.txt --bits 12 --input-bits 10
 diff bt2020-to-bt709.out out
 
 # A panel may come from a pipe.
-cat bt709.txt | expect_exit 0 "$PROGRAM" bt2020.txt /dev/stdin --bits 12
+cat bt709.txt | expect_exit 0 "$PROGRAM" bt2020.txt /dev/stdin --bits 12 --input-bits 10
 diff bt2020-to-bt709.out out
 
 expect_exit 2 "$PROGRAM" bt709.txt missing --bits 12
