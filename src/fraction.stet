@@ -39,13 +39,30 @@ pub fn Fraction.text(self) -> Text {
 
 // The nearest decimal with this many places. A negative number keeps its sign, however small it is.
 pub fn Fraction.to_fixed(self, places: Size) -> Text {
-  require places > 0
+  sign = if @numerator.negative { "-" } else { "" }
+  "{sign}{with_point(@units(places, :half_up), places)}"
+}
 
-  units = divide(@numerator.abs().mul(power_of_ten(places)), @denominator, :half_up)
+// The number without its sign, to four significant digits or as a whole number. It's rounded up, so
+// a bound stays a bound, and only 0 prints as 0.
+pub fn Fraction.size_rounded_up(self) -> Text {
+  if @numerator.is_zero() { return "0" }
+
+  // The lengths place the first digit to within one.
+  var places = max(3 + @denominator.decimal().size - @numerator.magnitude.decimal().size, 0)
+  if @units(places, :down).decimal().size < 4 { places += 1 }
+  with_point(@units(places, :up), places).without_trailing_zeros()
+}
+
+// The number without its sign, times 10^places.
+fn Fraction.units(self, places: Size, rounding: Round) -> Integer {
+  divide(@numerator.abs().mul(power_of_ten(places)), @denominator, rounding)
+}
+
+fn with_point(units: Integer, places: Size) -> Text {
   digits = units.decimal().pad_start(places + 1, '0')
   point = digits.size - places
-  sign = if @numerator.negative { "-" } else { "" }
-  "{sign}{digits[..point]}.{digits[point..]}"
+  if places == 0 { digits } else { "{digits[..point]}.{digits[point..]}" }
 }
 
 fn divide(dividend: Integer, divisor: Integer, rounding: Round) -> Integer {

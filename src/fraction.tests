@@ -29,3 +29,15 @@ expect Fraction.of(-25, 2).to_fixed(2) == "-12.50"
 expect Fraction.of(9999, 10000).to_fixed(3) == "1.000"
 expect Fraction.of(-1, 10000).to_fixed(2) == "-0.00"
 expect Fraction.of(0, 7).to_fixed(2) == "0.00"
+
+test "a size is rounded up to four digits" {
+  expect Fraction.of(1, 3).size_rounded_up() == "0.3334"
+  expect Fraction.of(-10, 3).size_rounded_up() == "3.334"
+  expect Fraction.of(1, 2).size_rounded_up() == "0.5"
+  expect Fraction.of(100, 1).size_rounded_up() == "100"
+  expect Fraction.of(12000, 1).size_rounded_up() == "12000"
+  expect Fraction.of(123451, 10).size_rounded_up() == "12346"
+  expect Fraction.of(99991, 100000).size_rounded_up() == "1"
+  expect Fraction.of(1, 3_000_000_000).size_rounded_up() == "0.0000000003334"
+  expect Fraction.of(0, 9).size_rounded_up() == "0"
+}

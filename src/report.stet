@@ -2,6 +2,7 @@
 import big { Integer }
 import unicode
 import ./accumulator
+import ./accuracy
 import ./coefficients { Coefficients }
 import ./conversion { Matrix }
 import ./panel { channel_names }
@@ -13,6 +14,7 @@ pub fn text(exact: Matrix, chosen: Coefficients, bits: Size, input_bits: Size) -
     decimal_section(exact),
     integer_section(chosen, bits),
     gray_section(chosen),
+    error_section(exact, chosen, input_bits),
     accumulator_section(chosen, input_bits),
   ]
 
@@ -43,6 +45,19 @@ fn gray_section(chosen: Coefficients) -> Text {
   "Gray: the whites differ\n"
     + "  The rows add up to {sums[0]}, {sums[1]} and {sums[2]}, where {one} stands for 1.\n"
     + "  Each is the nearest sum to the source's white.\n"
+}
+
+fn error_section(exact: Matrix, chosen: Coefficients, input_bits: Size) -> Text {
+  worst = accuracy.worst_error(exact, chosen, input_bits)
+  heading = "Worst error: at most {worst.after_shift.size_rounded_up()} output codes\n"
+  if worst.before_shift.numerator.is_zero() {
+    return heading + "  The coefficients are exact, and add nothing to it.\n"
+  }
+
+  [red, green, blue] = worst.input
+  heading
+    + "  Before the shift rounds, it's {worst.before_shift.size_rounded_up()}, "
+    + "in {channel_names[worst.channel]} out for the input {red} {green} {blue}.\n"
 }
 
 fn accumulator_section(chosen: Coefficients, input_bits: Size) -> Text {

@@ -20,5 +20,8 @@ Integer matrix, in signed 12-bit words
 Gray: exact
   Every row adds up to 1024, so equal inputs come out unchanged.
 
+Worst error: at most 1.098 output codes
+  Before the shift rounds, it's 0.5977, in red out for the input 1023 1023 0.
+
 Accumulator: 22 bits, signed
   With 10-bit inputs, sums in any order stay from -691548 to 1739612.
