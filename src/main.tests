@@ -34,6 +34,12 @@ test "the report says when the whites differ" with scenarios {
   })
 }
 
+test "the report says when every color can be shown" with scenarios {
+  with_tool(() => {
+    expect run_command("709 2020 --bits 12").stdout.ends_with("that the target can't show: none\n")
+  })
+}
+
 test "inputs are as wide as the word, unless the user says otherwise" with scenarios {
   with_tool(() => {
     expect run_command("2020 709 --bits 9") == run_command("2020 709 --bits 9 --input-bits 9")

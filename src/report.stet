@@ -5,6 +5,8 @@ import ./accumulator
 import ./accuracy
 import ./coefficients { Coefficients }
 import ./conversion { Matrix }
+import ./fraction { Fraction }
+import ./gamut
 import ./panel { channel_names }
 import ./vector { Axis }
 
@@ -16,6 +18,7 @@ pub fn text(exact: Matrix, chosen: Coefficients, bits: Size, input_bits: Size) -
     gray_section(chosen),
     error_section(exact, chosen, input_bits),
     accumulator_section(chosen, input_bits),
+    gamut_section(exact),
   ]
 
   sections.join("\n")
@@ -64,6 +67,34 @@ fn accumulator_section(chosen: Coefficients, input_bits: Size) -> Text {
   needed = accumulator.needed(chosen, input_bits)
   "Accumulator: {needed.bits} bits, signed\n"
     + "  With {input_bits}-bit inputs, sums in any order stay from {needed.lowest} to {needed.highest}.\n"
+}
+
+fn gamut_section(exact: Matrix) -> Text {
+  missing = gamut.missing_colors(exact)
+  if missing.is_empty() { return "Source colors that the target can't show: none\n" }
+
+  rows: List<List<Text>> =
+    missing.map(color => ["  {color.name}", "needs {overruns(exact, color)}"])
+  "Source colors that the target can't show, along with mixes near them\n"
+    + unicode.format_table(rows, [])
+    + "  Clip each output to its range after the shift.\n"
+}
+
+fn overruns(exact: Matrix, color: gamut.Color) -> Text {
+  var phrases = List<Text>()
+  for channel, name in channel_names {
+    match gamut.overrun(exact, color, channel) {
+      some(:below_zero(amount)) => phrases.push("{name} {percent(amount)} below zero")
+      some(:above_full(amount)) => phrases.push("{name} {percent(amount)} above full")
+      none => {}
+    }
+  }
+
+  phrases.join(", ")
+}
+
+fn percent(share: Fraction) -> Text {
+  Fraction { ..share, numerator: share.numerator.mul_int(100) }.size_rounded_up() + "%"
 }
 
 // Lays out a matrix, with a row for each output and a column for each input.

@@ -25,3 +25,12 @@ Worst error: at most 1.098 output codes
 
 Accumulator: 22 bits, signed
   With 10-bit inputs, sums in any order stay from -691548 to 1739612.
+
+Source colors that the target can't show, along with mixes near them
+  red      needs red 66.05% above full, green 12.46% below zero, blue 1.816% below zero
+  green    needs red 58.77% below zero, green 13.29% above full, blue 10.06% below zero
+  blue     needs red 7.285% below zero, green 0.835% below zero, blue 11.88% above full
+  yellow   needs red 7.285% above full, green 0.835% above full, blue 11.88% below zero
+  cyan     needs red 66.05% below zero, green 12.46% above full, blue 1.816% above full
+  magenta  needs red 58.77% above full, green 13.29% below zero, blue 10.06% above full
+  Clip each output to its range after the shift.

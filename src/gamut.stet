@@ -1,0 +1,109 @@
+// The source's colors that the target can't show.
+import big { Integer }
+import ./conversion { Matrix }
+import ./fraction { Fraction }
+import ./pixel { weighted_sum }
+import ./vector { Axis, Vector }
+
+// Every source color is a mix of these and black, which any panel can show.
+pub table Color | has_red: Bool | has_green: Bool | has_blue: Bool {
+  red           | true          | false           | false
+  green         | false         | true            | false
+  blue          | false         | false           | true
+  yellow        | true          | true            | false
+  cyan          | false         | true            | true
+  magenta       | true          | false           | true
+  white         | true          | true            | true
+}
+
+// How far a channel of the target would have to go outside its range, where full drive is 1.
+pub type Overrun = below_zero(Fraction) | above_full(Fraction)
+
+// The drive that a channel of the target needs for this color, times the matrix's denominator.
+pub spec fn drive(exact: Matrix, color: Color, channel: Axis) -> Int {
+  row = exact.rows[channel]
+  (if color.has_red { row[0].value() } else { 0 })
+    + (if color.has_green { row[1].value() } else { 0 })
+    + (if color.has_blue { row[2].value() } else { 0 })
+}
+
+pub fn overrun(exact: Matrix, color: Color, channel: Axis) -> Overrun? {
+  claim (result is none) == (0 <= drive(exact, color, channel) <= exact.denominator.value())
+
+  row = exact.rows[channel]
+  var needed = Integer.from_int(0)
+  if color.has_red { needed = needed.add(row[0]) }
+  if color.has_green { needed = needed.add(row[1]) }
+  if color.has_blue { needed = needed.add(row[2]) }
+
+  denominator = exact.denominator
+  if vector.is_negative(needed) {
+    return :below_zero(Fraction { numerator: needed.neg(), denominator })
+  }
+
+  if needed.compare(denominator) > 0 {
+    return :above_full(Fraction { numerator: needed.sub(denominator), denominator })
+  }
+
+  none
+}
+
+// Whether the target can show a source color whose channels run from 0 to `full`.
+pub spec fn can_show(exact: Matrix, input: Vector, full: Int) -> Bool {
+  every row in exact.rows {
+    0 <= weighted_sum(row, input) <= exact.denominator.value() * full
+  }
+}
+
+pub spec fn is_in_range(exact: Matrix, color: Color) -> Bool {
+  every channel in 0..3 {
+    0 <= drive(exact, color, channel) <= exact.denominator.value()
+  }
+}
+
+pub fn missing_colors(exact: Matrix) -> List<Color> {
+  claim every color: Color { result.has(color) == not is_in_range(exact, color) }
+
+  Color.all.filter(color => is_missing(exact, color))
+}
+
+fn is_missing(exact: Matrix, color: Color) -> Bool {
+  claim result == not is_in_range(exact, color)
+
+  overrun(exact, color, 0) is not none
+    or overrun(exact, color, 1) is not none
+    or overrun(exact, color, 2) is not none
+}
+
+// If no color is listed, the target can show every one, at any depth.
+pub proof fn none_missing_means_all_shown(exact: Matrix, input: Vector, full: Integer) {
+  require missing_colors(exact).size == 0
+  require every level in input { 0 <= level.value() <= full.value() }
+  claim can_show(exact, input, full.value())
+
+  prove every color: Color { is_in_range(exact, color) }
+
+  row_stays_in_range(exact, 0, input, full.value())
+  row_stays_in_range(exact, 1, input, full.value())
+  row_stays_in_range(exact, 2, input, full.value())
+}
+
+// The primaries show that no entry is negative, and white that the entries add up to at most 1.
+proof fn row_stays_in_range(exact: Matrix, channel: Axis, input: Vector, full: Int) {
+  require is_in_range(exact, :red),
+    is_in_range(exact, :green),
+    is_in_range(exact, :blue),
+    is_in_range(exact, :white)
+  require every level in input { 0 <= level.value() <= full }
+  claim 0 <= weighted_sum(exact.rows[channel], input) <= exact.denominator.value() * full
+
+  row = exact.rows[channel]
+  prove drive(exact, :red, channel) >= 0
+    and drive(exact, :green, channel) >= 0
+    and drive(exact, :blue, channel) >= 0
+  prove drive(exact, :white, channel) <= exact.denominator.value()
+  product_grows(row[0].value(), input[0].value(), row[0].value(), full)
+  product_grows(row[1].value(), input[1].value(), row[1].value(), full)
+  product_grows(row[2].value(), input[2].value(), row[2].value(), full)
+  mul_monotonic(vector.total(row), exact.denominator.value(), full)
+}
