@@ -1,0 +1,196 @@
+#!/usr/bin/env python3
+"""Checks every line that $PROGRAM prints for random panels against a plain model.
+
+The model shares nothing with the program: it uses Python's fractions, Gaussian elimination and
+brute force.
+"""
+import itertools
+import math
+import os
+import random
+import re
+import subprocess
+from collections import Counter
+from fractions import Fraction
+
+CHANNELS = ["red", "green", "blue"]
+COLORS = {
+    "red": (1, 0, 0), "green": (0, 1, 0), "blue": (0, 0, 1),
+    "yellow": (1, 1, 0), "cyan": (0, 1, 1), "magenta": (1, 0, 1), "white": (1, 1, 1),
+}
+
+
+def dot(a, b):
+    return sum(x * y for x, y in zip(a, b))
+
+
+def solve(columns, goal):
+    """The weights that mix the columns into the goal, or None if the columns are dependent."""
+    rows = [list(row) for row in zip(*columns, goal)]
+    for at in range(3):
+        pivot = next((i for i in range(at, 3) if rows[i][at]), None)
+        if pivot is None:
+            return None
+        rows[at], rows[pivot] = rows[pivot], rows[at]
+        rows[at] = [x / rows[at][at] for x in rows[at]]
+        for i in set(range(3)) - {at}:
+            rows[i] = [x - rows[i][at] * y for x, y in zip(rows[i], rows[at])]
+    return [row[3] for row in rows]
+
+
+def lights(points):
+    """Each primary's XYZ when white's Y is 1, or some words of the reason for refusing."""
+    *primaries, white = [(x, y, 1 - x - y) for x, y in (map(Fraction, p) for p in points)]
+    shares = solve(primaries, white)
+    if shares is None:
+        return "lie on one line"
+    if min(shares) < 0:
+        return "white is outside"
+    if min(shares) == 0:
+        return "white is on the"
+    if white[1] <= 0:
+        return "has no brightness"
+    return [[part * share / white[1] for part in p] for p, share in zip(primaries, shares)]
+
+
+def fits(number, bits):
+    return -(2 ** (bits - 1)) <= number < 2 ** (bits - 1)
+
+
+def best_row(exact, shift):
+    """The closest row with the nearest sum. In a tie, the earlier numbers are the larger."""
+    scaled = [x * 2**shift for x in exact]
+    total = math.floor(sum(scaled) + Fraction(1, 2))
+    rows = itertools.product(*[range(math.floor(x) + 2, math.floor(x) - 2, -1) for x in scaled])
+    rows = [list(row) for row in rows if sum(row) == total]
+    return min(rows, key=lambda row: sum(abs(c - x) for c, x in zip(row, scaled)))
+
+
+def all_fit(exact, shift, bits):
+    return all(fits(c, bits) for row in exact for c in best_row(row, shift))
+
+
+def grid(section):
+    return [[Fraction(cell) for cell in line.split()[2:]] for line in section.splitlines()[2:5]]
+
+
+def is_rounded_up(printed, value):
+    return value <= Fraction(printed) <= value * Fraction(1001, 1000)
+
+
+def check_report(report, exact, shares_white, bits, input_bits):
+    fractions, decimals, integers, gray, error, accumulator, gamut = report.split("\n\n")
+    assert grid(fractions) == exact
+    assert all(
+        abs(near - x) <= Fraction(1, 2_000_000)
+        for rows in zip(grid(decimals), exact) for near, x in zip(*rows)
+    )
+
+    half, shift = map(int, re.search(r"plus (\d+)\) >> (\d+)", integers).groups())
+    chosen = [[int(c) for c in row] for row in grid(integers)]
+    assert half == 2**shift // 2 and chosen == [best_row(row, shift) for row in exact]
+    assert all_fit(exact, shift, bits) and not all_fit(exact, shift + 1, bits)
+
+    def output(channel, pixel):
+        return (dot(chosen[channel], pixel) + half) >> shift
+
+    full = 2**input_bits - 1
+    levels = {0, 1, full // 2, full, random.randint(0, full)}
+    sums = [sum(row) for row in chosen]
+    if shares_white or gray.startswith("Gray: exact"):
+        assert gray.startswith("Gray: exact") and f"adds up to {2**shift}," in gray
+        assert all(output(at, [level] * 3) == level for at in range(3) for level in levels)
+    else:
+        assert "add up to {}, {} and {}, where {} ".format(*sums, 2**shift) in gray
+
+    def drift(channel, pixel):
+        return abs(Fraction(dot(chosen[channel], pixel), 2**shift) - dot(exact[channel], pixel))
+
+    cases = list(itertools.product(range(3), itertools.product(levels, repeat=3)))
+    worst = max(drift(*case) for case in cases)
+    bound = re.search(r"at most (\S+)", error)[1]
+    assert is_rounded_up(bound, worst + Fraction(half, 2**shift))
+    assert all(abs(output(at, p) - dot(exact[at], p)) <= Fraction(bound) for at, p in cases)
+    if worst == 0:
+        assert "coefficients are exact" in error
+    else:
+        size, name, pixel = re.search(r"it's (\S+), in (\w+) out for the input (.*)\.", error).groups()
+        assert is_rounded_up(size, worst)
+        assert drift(CHANNELS.index(name), [int(level) for level in pixel.split()]) == worst
+
+    running = [dot(chosen[at], pixel) + extra for at, pixel in cases for extra in (0, half)]
+    width = int(accumulator.split()[1])
+    assert all(fits(total, width) for total in running)
+    assert not all(fits(total, width - 1) for total in running)
+    assert f"from {min(running)} to {max(running)}." in accumulator
+
+    listed = dict(re.findall(r"  (\w+) +needs (.*)", gamut))
+    assert gamut.endswith(": none\n") == (not listed)
+    for color, pixel in COLORS.items():
+        drives = dict(zip(CHANNELS, (dot(row, pixel) for row in exact)))
+        overruns = re.findall(r"(\w+) (\S+)% (below zero|above full)", listed.get(color, ""))
+        assert [name for name, _, _ in overruns] == [n for n in drives if not 0 <= drives[n] <= 1]
+        for name, size, side in overruns:
+            beyond = -drives[name] if side == "below zero" else drives[name] - 1
+            assert is_rounded_up(size, 100 * beyond)
+
+
+def check(source, target, bits, input_bits):
+    """Runs one case, and returns what kind it was."""
+    for name, points in [("source", source), ("target", target)]:
+        with open(name, "w") as file:
+            file.writelines(f"{c} {x} {y}\n" for c, (x, y) in zip(CHANNELS + ["white"], points))
+    options = ["--bits", str(bits), "--input-bits", str(input_bits)]
+    run = subprocess.run(
+        [os.environ["PROGRAM"], "source", "target", *options], capture_output=True, text=True
+    )
+
+    for name, reason in [("source", lights(source)), ("target", lights(target))]:
+        if isinstance(reason, str):
+            assert (run.returncode, run.stdout) == (1, "")
+            assert run.stderr.startswith(f"keepgray: {name}: ") and reason in run.stderr
+            return reason
+
+    exact = [list(row) for row in zip(*[solve(lights(target), light) for light in lights(source)])]
+    if not all_fit(exact, 0, bits):
+        needed = next(size for size in itertools.count(bits) if all_fit(exact, 0, size))
+        assert (run.returncode, run.stdout) == (1, "") and f"at least {needed} bits" in run.stderr
+        return "word too small"
+
+    assert (run.returncode, run.stderr) == (0, "")
+    shares_white = list(map(Fraction, source[3])) == list(map(Fraction, target[3]))
+    check_report(run.stdout, exact, shares_white, bits, input_bits)
+    return "shared white" if shares_white else "different whites"
+
+
+def measured_panel():
+    """A television, to four places."""
+    centers = [(0.66, 0.32), (0.26, 0.66), (0.14, 0.06), (0.31, 0.33)]
+    return [[f"{c + random.uniform(-0.04, 0.04):.4f}" for c in center] for center in centers]
+
+
+def coarse_panel():
+    """Points on a coarse grid, which makes for ties, edges, lines and negative coordinates."""
+    primaries = [[f"{random.randint(-2, 4)}/3" for _ in "xy"] for _ in CHANNELS]
+    weights = [random.choice([0, 1, 1, 1, 2, 3]) for _ in range(2)] + [random.choice([1, 1, 2, 5])]
+    white = [dot(weights, [Fraction(p[at]) for p in primaries]) / sum(weights) for at in range(2)]
+    return primaries + [white]
+
+
+def main():
+    random.seed(1)
+    kinds = Counter()
+    for _ in range(1000):
+        source, target = [random.choice([measured_panel, coarse_panel])() for _ in range(2)]
+        if random.random() < 0.5:
+            target[3] = source[3]
+        case = source, target, random.choice([1, 2, 3, 4, 8, 12, 16, 70]), random.choice([1, 10, 65])
+        try:
+            kinds[check(*case)] += 1
+        except AssertionError:
+            print("failed on", case)
+            raise
+    assert len(kinds) == 7, f"some kind of case never came up: {kinds}"
+
+
+main()
