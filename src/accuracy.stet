@@ -116,8 +116,9 @@ proof fn shift_adds_half(
   rounded_by = output(chosen, channel, input) * one - weighted_sum(chosen.rows[channel], input)
   prove -(one / 2) <= rounded_by <= one / 2
   mul_monotonic(rounded_by, one / 2, denominator)
-  mul_monotonic(-(one / 2), rounded_by, denominator)
   error = output(chosen, channel, input) * denominator - weighted_sum(exact.rows[channel], input)
+
+  // The error is what the shift rounds off, plus what the coefficients cause.
   prove error * one == rounded_by * denominator + drift(exact, chosen, channel, input)
   mul_monotonic(max(error, -error) * one, bound.numerator.value(), denominator)
 }

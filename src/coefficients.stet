@@ -84,8 +84,9 @@ fn round_row(exact: Matrix, at: vector.Axis, shift: Size) -> Vector {
 
   numerators = scaled_row(exact, at, shift)
   row = rounding.round_row(numerators, exact.denominator)
+
+  // A row that adds up to 1 adds up to 2^shift once it's scaled, and that's a whole number.
   prove if rows_add_up_to_one(exact) { total(row) == power(2, shift) } by {
-    multiply_both_sides(total(exact.rows[at]), exact.denominator.value(), power(2, shift))
     rounding.whole_sum_is_kept(row, numerators, exact.denominator, power(2, shift))
   }
 

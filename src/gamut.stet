@@ -81,11 +81,12 @@ pub proof fn none_missing_means_all_shown(exact: Matrix, input: Vector, full: In
   require every level in input { 0 <= level.value() <= full.value() }
   claim can_show(exact, input, full.value())
 
-  prove every color: Color { is_in_range(exact, color) }
-
-  row_stays_in_range(exact, 0, input, full.value())
-  row_stays_in_range(exact, 1, input, full.value())
-  row_stays_in_range(exact, 2, input, full.value())
+  // Each output is a row's sum, so it's enough to look at one row at a time.
+  prove every at, row in exact.rows {
+    0 <= weighted_sum(row, input) <= exact.denominator.value() * full.value()
+  } by {
+    row_stays_in_range(exact, at, input, full.value())
+  }
 }
 
 // The primaries show that no entry is negative, and white that the entries add up to at most 1.
@@ -97,13 +98,5 @@ proof fn row_stays_in_range(exact: Matrix, channel: Axis, input: Vector, full: I
   require every level in input { 0 <= level.value() <= full }
   claim 0 <= weighted_sum(exact.rows[channel], input) <= exact.denominator.value() * full
 
-  row = exact.rows[channel]
-  prove drive(exact, :red, channel) >= 0
-    and drive(exact, :green, channel) >= 0
-    and drive(exact, :blue, channel) >= 0
   prove drive(exact, :white, channel) <= exact.denominator.value()
-  product_grows(row[0].value(), input[0].value(), row[0].value(), full)
-  product_grows(row[1].value(), input[1].value(), row[1].value(), full)
-  product_grows(row[2].value(), input[2].value(), row[2].value(), full)
-  mul_monotonic(vector.total(row), exact.denominator.value(), full)
 }

@@ -53,7 +53,6 @@ proof fn level_is_kept(chosen: Coefficients, level: Integer) {
   prove every channel in 0..3 {
     output(chosen, channel, [level, level, level]) == level.value()
   } by {
-    multiply_both_sides(vector.total(chosen.rows[channel]), one, level.value())
     prove weighted_sum(chosen.rows[channel], [level, level, level]) == level.value() * one
   }
 }

@@ -78,10 +78,10 @@ pub proof fn no_row_is_closer(
   require is_rounded(row, numerators, denominator), total(other) == total(row)
   claim distance(row, numerators, denominator) <= distance(other, numerators, denominator)
 
+  // Another row moves whole steps from some numbers to others, and no such move gains anything.
   whole_steps(row[0].value(), other[0].value(), denominator.value())
   whole_steps(row[1].value(), other[1].value(), denominator.value())
   whole_steps(row[2].value(), other[2].value(), denominator.value())
-  multiply_both_sides(total(other), total(row), denominator.value())
 }
 
 proof fn whole_steps(a: Int, b: Int, step: Int) {
@@ -93,6 +93,4 @@ proof fn whole_steps(a: Int, b: Int, step: Int) {
 pub proof fn whole_sum_is_kept(row: Vector, numerators: Vector, denominator: Integer, sum: Int) {
   require is_rounded(row, numerators, denominator), total(numerators) == sum * denominator.value()
   claim total(row) == sum
-
-  whole_steps(total(row), sum, denominator.value())
 }

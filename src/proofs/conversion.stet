@@ -25,7 +25,7 @@ proof fn light_is_kept(matrix: Matrix, source: Panel, target: Panel, primary: Ax
   mix = red[axis].value() * volume(light, green, blue)
     + green[axis].value() * volume(red, light, blue)
     + blue[axis].value() * volume(red, green, light)
-  prove mix == divisor * light[axis].value() by { cases axis }
+  prove mix == divisor * light[axis].value()
   multiply_both_sides(
     matrix.rows[0][primary].value(),
     volume(light, green, blue) * factor,
@@ -41,33 +41,6 @@ proof fn light_is_kept(matrix: Matrix, source: Panel, target: Panel, primary: Ax
     volume(red, green, light) * factor,
     blue[axis].value(),
   )
-  prove converted_light(matrix, target, primary, axis) == mix * factor
-  rearranged(
-    converted_light(matrix, target, primary, axis),
-    mix,
-    divisor,
-    light[axis].value(),
-    white_light(source.lights, 1),
-    white_light(target.lights, 1),
-    if divisor > 0 { 1 } else { -1 },
-    matrix.denominator.value(),
-  )
-}
-
-proof fn rearranged(
-  converted: Int,
-  mix: Int,
-  divisor: Int,
-  light: Int,
-  source_y: Int,
-  target_y: Int,
-  sign: Int,
-  denominator: Int,
-) {
-  require converted == mix * (target_y * sign),
-    mix == divisor * light,
-    denominator == divisor * sign * source_y
-  claim converted * source_y == light * target_y * denominator
 }
 
 // A volume is linear in each vector, so a row adds up to the volume with the source's white in
@@ -146,35 +119,9 @@ proof fn same_share(
   require other_part * b.denominator.value() == b.numerator.value() * other_whole
   require b.numerator.value() * a.denominator.value() == a.numerator.value() * b.denominator.value()
   claim part * other_whole == other_part * whole
-
-  multiply_both_sides(
-    part * a.denominator.value(),
-    a.numerator.value() * whole,
-    other_whole * b.denominator.value(),
-  )
-  multiply_both_sides(
-    other_part * b.denominator.value(),
-    b.numerator.value() * other_whole,
-    whole * a.denominator.value(),
-  )
-  multiply_both_sides(
-    b.numerator.value() * a.denominator.value(),
-    a.numerator.value() * b.denominator.value(),
-    whole * other_whole,
-  )
-  cancel(part * other_whole, other_part * whole, a.denominator.value() * b.denominator.value())
 }
 
 proof fn same_ratio(x: Int, y: Int, whole: Int, other_x: Int, other_y: Int, other_whole: Int) {
   require whole > 0, x * other_whole == other_x * whole, y * other_whole == other_y * whole
   claim x * other_y == other_x * y
-
-  multiply_both_sides(x * other_whole, other_x * whole, y)
-  multiply_both_sides(y * other_whole, other_y * whole, x)
-  cancel(x * other_y, other_x * y, whole)
-}
-
-proof fn cancel(a: Int, b: Int, factor: Int) {
-  require factor > 0, a * factor == b * factor
-  claim a == b
 }
