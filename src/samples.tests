@@ -1,5 +1,4 @@
 // Panels for the tests of several modules.
-import arrays
 import big { Integer }
 import ./conversion { Matrix }
 import ./fraction
@@ -25,9 +24,11 @@ pub data SmallMatrix { rows: [[i8; 3]; 3], denominator: Denominator }
 pub type Denominator = Int where 1 <= it <= 100
 
 pub fn SmallMatrix.exact(self) -> Matrix {
-  rows = arrays.map(@rows, row => vector.of(arrays.map(row, number => Int(number))))
+  rows = [widen(@rows[0]), widen(@rows[1]), widen(@rows[2])]
   Matrix { rows, denominator: Integer.from_int(@denominator) }
 }
+
+fn widen(row: [i8; 3]) -> vector.Vector { vector.of([row[0], row[1], row[2]]) }
 
 pub fn matrix_of(source: Str, target: Str) -> Matrix {
   conversion.between(panel_of(source), panel_of(target))
