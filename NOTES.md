@@ -20,3 +20,18 @@
 5. No valid input is further off than the stated worst error.
 6. Primaries on one line, or a white outside their triangle, are refused with the reason.
 7. A color that's listed really can't be shown, and if none is listed, every source color can be.
+
+## Other rules
+- All nine coefficients share one shift, which is the largest at which they all fit. It's never
+  negative, so a word that can't hold them at a shift of 0 is refused, with the size that would do.
+- A row's sum is the nearest whole number to the exact sum, and the larger in a tie. The numbers
+  that would lose the most by rounding down are rounded up, and the leftmost first in a tie.
+- The accumulator is always signed, even if no sum is negative, and has room for the half that's
+  added before the shift.
+- Errors and percentages are rounded up to four significant digits, so that none is understated or
+  shown as 0. One with more digits before its point is rounded up to a whole number.
+- Coordinates may lie outside 0 to 1, as imaginary primaries do. Only the white's y has to be
+  above 0.
+- A panel's file has each of the four colors exactly once, in upper or lower case. A number has no
+  exponent and no decimal comma.
+- If both panels are at fault, only the source is reported. A refusal prints no part of the report.
