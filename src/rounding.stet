@@ -17,7 +17,8 @@ pub spec fn distance(row: Vector, numerators: Vector, denominator: Integer) -> I
 }
 
 // Each number is less than 1 from its exact value, and their sum is at most 1/2 from the exact sum.
-// No number is more than 1 further above its exact value than another is.
+// No number is more than 1 further above its exact value than another is. If it's just 1, the two
+// were tied, and it's the earlier one that was raised.
 pub spec fn is_rounded(row: Vector, numerators: Vector, denominator: Integer) -> Bool {
   one = denominator.value()
   first = excess(row[0], numerators[0], denominator)
@@ -27,7 +28,9 @@ pub spec fn is_rounded(row: Vector, numerators: Vector, denominator: Integer) ->
   highest = max(first, max(second, third))
   -one < lowest
     and highest < one
-    and highest - lowest <= one
+    and -one < first - second <= one
+    and -one < first - third <= one
+    and -one < second - third <= one
     and -one < 2 * (first + second + third) <= one
 }
 
@@ -79,6 +82,22 @@ pub proof fn no_row_is_closer(
   claim distance(row, numerators, denominator) <= distance(other, numerators, denominator)
 
   // Another row moves whole steps from some numbers to others, and no such move gains anything.
+  whole_steps(row[0].value(), other[0].value(), denominator.value())
+  whole_steps(row[1].value(), other[1].value(), denominator.value())
+  whole_steps(row[2].value(), other[2].value(), denominator.value())
+}
+
+// `is_rounded` leaves no choice, even in a tie.
+pub proof fn only_one_row_is_rounded(
+  row: Vector,
+  other: Vector,
+  numerators: Vector,
+  denominator: Integer,
+) {
+  require is_rounded(row, numerators, denominator), is_rounded(other, numerators, denominator)
+  claim every at in 0..3 { row[at].value() == other[at].value() }
+
+  whole_steps(total(row), total(other), denominator.value())
   whole_steps(row[0].value(), other[0].value(), denominator.value())
   whole_steps(row[1].value(), other[1].value(), denominator.value())
   whole_steps(row[2].value(), other[2].value(), denominator.value())

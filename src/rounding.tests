@@ -21,3 +21,9 @@ test "a sum that isn't whole goes to the nearest, and up from a half" {
   expect rounded([1, 2, 2], 10) == [0, 1, 0]
   expect rounded([-1, -2, -2], 10) == [0, 0, 0]
 }
+
+test "in a tie, the leftmost is raised first" {
+  expect rounded([1, 1, 1], 3) == [1, 0, 0]
+  expect rounded([2, 2, 2], 3) == [1, 1, 0]
+  expect rounded([-1, 0, 1], 2) == [0, 0, 0]
+}
