@@ -1,8 +1,10 @@
 // Chooses the integers that stand for an exact matrix in a word of a given size.
+part proofs/coefficients
+
 import big { Integer, power }
-import ./conversion { Matrix, rows_add_up_to_one }
+import ./conversion { Matrix, is_zero, rows_add_up_to_one }
 import ./rounding
-import ./vector { Vector, total }
+import ./vector { Values, Vector, total }
 import ./word { fits }
 
 // Each number stands for itself over 2^shift.
@@ -26,9 +28,16 @@ pub fn scaled_row(exact: Matrix, row: vector.Axis, shift: Size) -> Vector {
   vector.scale(exact.rows[row], Integer.from_int(1).shl(shift))
 }
 
+// The same for claims, which can then speak of shifts that are too large to compute.
+spec fn scaled_values(exact: Matrix, at: vector.Axis, shift: Int) -> Values {
+  row = exact.rows[at]
+  one = power(2, shift)
+  Values { first: row[0].value() * one, second: row[1].value() * one, third: row[2].value() * one }
+}
+
 pub spec fn is_rounding_of(chosen: Coefficients, exact: Matrix) -> Bool {
   every at, row in chosen.rows {
-    rounding.is_rounded(row, scaled_row(exact, at, chosen.shift), exact.denominator)
+    rounding.is_rounded(row, scaled_values(exact, at, chosen.shift), exact.denominator)
   }
 }
 
@@ -36,24 +45,43 @@ pub spec fn keeps_gray(chosen: Coefficients) -> Bool {
   every row in chosen.rows { total(row) == power(2, chosen.shift) }
 }
 
+pub spec fn fits_word(chosen: Coefficients, bits: Int) -> Bool {
+  every row in chosen.rows {
+    every number in row { fits(number.value(), bits) }
+  }
+}
+
 // Uses the largest shift at which every coefficient fits in `bits`, sign included.
 pub fn choose(exact: Matrix, bits: Size) -> Coefficients {
-  claim if succeeds {
-    every row in result.rows {
-      every number in row { fits(number.value(), bits) }
+  claim if succeeds { fits_word(result, bits) and is_rounding_of(result, exact) }
+  claim if succeeds and rows_add_up_to_one(exact) { keeps_gray(result) }
+
+  // A word is only refused if no shift fits, and no larger shift fits than the one that's chosen.
+  // All shifts would fit a matrix of zeros, but no two panels have one.
+  claim every other: Coefficients {
+    if is_rounding_of(other, exact) and fits_word(other, bits) and not is_zero(exact) {
+      succeeds and other.shift <= result.shift
     }
   }
 
-  claim if succeeds { is_rounding_of(result, exact) }
-  claim if succeeds and rows_add_up_to_one(exact) { keeps_gray(result) }
-
   var shift = shift_limit(exact, bits)
   loop {
+    invariant every other: Coefficients {
+      if is_rounding_of(other, exact) and fits_word(other, bits) and not is_zero(exact) {
+        other.shift <= shift
+      }
+    }
+
     candidate = round_at(exact, shift)
-    needed_bits = max(
-      row_bits(candidate.rows[0]),
-      max(row_bits(candidate.rows[1]), row_bits(candidate.rows[2])),
-    )
+    needed_bits = word_size(candidate)
+    prove every other: Coefficients {
+      if is_rounding_of(other, exact) and other.shift == shift {
+        fits_word(other, bits) == fits_word(candidate, bits)
+      }
+    } by {
+      same_shift_same_fit(candidate, other, exact, bits)
+    }
+
     if needed_bits <= bits { return candidate }
     if shift == 0 { fail WordTooSmall { needed_bits } }
     shift -= 1
@@ -62,12 +90,24 @@ pub fn choose(exact: Matrix, bits: Size) -> Coefficients {
 
 // With any larger shift, the largest entry would be over 2^bits. The best is a few steps below it.
 fn shift_limit(exact: Matrix, bits: Size) -> Size {
-  var longest = 0
-  for row in exact.rows {
-    for numerator in row { longest = max(longest, numerator.magnitude.bit_length()) }
+  claim every other: Coefficients {
+    if is_rounding_of(other, exact) and fits_word(other, bits) and not is_zero(exact) {
+      other.shift <= result
+    }
+  } by {
+    every_entry_limits_shift(other, exact, bits)
   }
 
+  longest =
+    max(row_length(exact.rows[0]), max(row_length(exact.rows[1]), row_length(exact.rows[2])))
   max(bits + exact.denominator.magnitude.bit_length() - longest, 0)
+}
+
+fn row_length(row: Vector) -> Size {
+  max(
+    row[0].magnitude.bit_length(),
+    max(row[1].magnitude.bit_length(), row[2].magnitude.bit_length()),
+  )
 }
 
 fn round_at(exact: Matrix, shift: Size) -> Coefficients {
@@ -79,7 +119,7 @@ fn round_at(exact: Matrix, shift: Size) -> Coefficients {
 }
 
 fn round_row(exact: Matrix, at: vector.Axis, shift: Size) -> Vector {
-  claim rounding.is_rounded(result, scaled_row(exact, at, shift), exact.denominator)
+  claim rounding.is_rounded(result, scaled_values(exact, at, shift), exact.denominator)
   claim if rows_add_up_to_one(exact) { total(result) == power(2, shift) }
 
   numerators = scaled_row(exact, at, shift)
@@ -87,10 +127,17 @@ fn round_row(exact: Matrix, at: vector.Axis, shift: Size) -> Vector {
 
   // A row that adds up to 1 adds up to 2^shift once it's scaled, and that's a whole number.
   prove if rows_add_up_to_one(exact) { total(row) == power(2, shift) } by {
-    rounding.whole_sum_is_kept(row, numerators, exact.denominator, power(2, shift))
+    rounding.whole_sum_is_kept(row, vector.values(numerators), exact.denominator, power(2, shift))
   }
 
   row
+}
+
+// The size of the smallest word that holds all nine.
+fn word_size(chosen: Coefficients) -> Size {
+  claim every bits: Int { fits_word(chosen, bits) == (bits >= result) }
+
+  max(row_bits(chosen.rows[0]), max(row_bits(chosen.rows[1]), row_bits(chosen.rows[2])))
 }
 
 fn row_bits(row: Vector) -> Size {

@@ -45,12 +45,19 @@ pub spec fn rows_add_up_to_one(matrix: Matrix) -> Bool {
   every row in matrix.rows { vector.total(row) == matrix.denominator.value() }
 }
 
+pub spec fn is_zero(matrix: Matrix) -> Bool {
+  every row in matrix.rows {
+    every number in row { number.value() == 0 }
+  }
+}
+
 pub fn between(source: Panel, target: Panel) -> Matrix {
   claim every primary in 0..3 {
     every axis in 0..3 { keeps_light(result, source, target, primary, axis) }
   }
 
   claim if share_white(source, target) { rows_add_up_to_one(result) }
+  claim not is_zero(result)
 
   from_red = vector.solve(target.lights, source.lights[0])
   from_green = vector.solve(target.lights, source.lights[1])
@@ -79,6 +86,8 @@ pub fn between(source: Panel, target: Panel) -> Matrix {
     prove if share_white(source, target) { rows_add_up_to_one(matrix) } by {
       white_is_kept(matrix, source, target)
     }
+
+    some_light_is_kept(matrix, source, target)
   }
 
   matrix

@@ -1,29 +1,29 @@
 // Rounds the three numbers of a row together. Rounded one by one, they could gain or lose a step
 // between them, and that would tint gray.
 import big { Integer }
-import ./vector { Axis, Vector, total }
+import ./vector { Axis, Values, Vector, total }
 
 // How far a whole number is above `numerator / denominator`, times the denominator.
-pub spec fn excess(whole: Integer, numerator: Integer, denominator: Integer) -> Int {
-  whole.value() * denominator.value() - numerator.value()
+pub spec fn excess(whole: Integer, numerator: Int, denominator: Integer) -> Int {
+  whole.value() * denominator.value() - numerator
 }
 
 // The three distances added up, times the denominator.
-pub spec fn distance(row: Vector, numerators: Vector, denominator: Integer) -> Int {
-  first = excess(row[0], numerators[0], denominator)
-  second = excess(row[1], numerators[1], denominator)
-  third = excess(row[2], numerators[2], denominator)
+pub spec fn distance(row: Vector, numerators: Values, denominator: Integer) -> Int {
+  first = excess(row[0], numerators.first, denominator)
+  second = excess(row[1], numerators.second, denominator)
+  third = excess(row[2], numerators.third, denominator)
   max(first, -first) + max(second, -second) + max(third, -third)
 }
 
 // Each number is less than 1 from its exact value, and their sum is at most 1/2 from the exact sum.
 // No number is more than 1 further above its exact value than another is. If it's just 1, the two
 // were tied, and it's the earlier one that was raised.
-pub spec fn is_rounded(row: Vector, numerators: Vector, denominator: Integer) -> Bool {
+pub spec fn is_rounded(row: Vector, numerators: Values, denominator: Integer) -> Bool {
   one = denominator.value()
-  first = excess(row[0], numerators[0], denominator)
-  second = excess(row[1], numerators[1], denominator)
-  third = excess(row[2], numerators[2], denominator)
+  first = excess(row[0], numerators.first, denominator)
+  second = excess(row[1], numerators.second, denominator)
+  third = excess(row[2], numerators.third, denominator)
   lowest = min(first, min(second, third))
   highest = max(first, max(second, third))
   -one < lowest
@@ -37,7 +37,7 @@ pub spec fn is_rounded(row: Vector, numerators: Vector, denominator: Integer) ->
 // Rounds all three down, and then raises those that lost the most until the sum is right.
 pub fn round_row(numerators: Vector, denominator: Integer) -> Vector {
   proved require denominator.value() > 0
-  claim is_rounded(result, numerators, denominator)
+  claim is_rounded(result, vector.values(numerators), denominator)
 
   first = divide(numerators[0], denominator)
   second = divide(numerators[1], denominator)
@@ -75,7 +75,7 @@ fn rank(lost: Vector, at: Axis) -> Int {
 pub proof fn no_row_is_closer(
   row: Vector,
   other: Vector,
-  numerators: Vector,
+  numerators: Values,
   denominator: Integer,
 ) {
   require is_rounded(row, numerators, denominator), total(other) == total(row)
@@ -91,7 +91,7 @@ pub proof fn no_row_is_closer(
 pub proof fn only_one_row_is_rounded(
   row: Vector,
   other: Vector,
-  numerators: Vector,
+  numerators: Values,
   denominator: Integer,
 ) {
   require is_rounded(row, numerators, denominator), is_rounded(other, numerators, denominator)
@@ -109,7 +109,8 @@ proof fn whole_steps(a: Int, b: Int, step: Int) {
 }
 
 // If the exact numbers add up to a whole number, the rounded ones add up to just that.
-pub proof fn whole_sum_is_kept(row: Vector, numerators: Vector, denominator: Integer, sum: Int) {
-  require is_rounded(row, numerators, denominator), total(numerators) == sum * denominator.value()
+pub proof fn whole_sum_is_kept(row: Vector, numerators: Values, denominator: Integer, sum: Int) {
+  require is_rounded(row, numerators, denominator),
+    numerators.first + numerators.second + numerators.third == sum * denominator.value()
   claim total(row) == sum
 }

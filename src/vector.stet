@@ -10,6 +10,13 @@ pub fn of(parts: [Int; 3]) -> Vector {
   [Integer.from_int(parts[0]), Integer.from_int(parts[1]), Integer.from_int(parts[2])]
 }
 
+// A vector for claims, whose parts have no limit.
+pub spec data Values { first: Int, second: Int, third: Int }
+
+pub spec fn values(vector: Vector) -> Values {
+  Values { first: vector[0].value(), second: vector[1].value(), third: vector[2].value() }
+}
+
 pub spec fn total(vector: Vector) -> Int {
   vector[0].value() + vector[1].value() + vector[2].value()
 }

@@ -43,6 +43,25 @@ proof fn light_is_kept(matrix: Matrix, source: Panel, target: Panel, primary: Ax
   )
 }
 
+// Some primary of the source has a Y above 0, and a matrix of zeros would lose it.
+proof fn some_light_is_kept(matrix: Matrix, source: Panel, target: Panel) {
+  require every primary in 0..3 { keeps_light(matrix, source, target, primary, 1) }
+  claim not is_zero(matrix)
+
+  primary = if source.lights[0][1].value() > 0 {
+    0
+  } else if source.lights[1][1].value() > 0 {
+    1
+  } else {
+    2
+  }
+
+  prove source.lights[primary][1].value() * white_light(target.lights, 1)
+      * matrix.denominator.value()
+    > 0
+  prove converted_light(matrix, target, primary, 1) != 0
+}
+
 // A volume is linear in each vector, so a row adds up to the volume with the source's white in
 // place of `a`. If that's the target's white, a + b + c, then b and c add nothing to it.
 proof fn row_is_volume_of_white(source: Panel, target: Panel, a: Vector, b: Vector, c: Vector) {
