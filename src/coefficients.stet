@@ -51,6 +51,11 @@ pub spec fn fits_word(chosen: Coefficients, bits: Int) -> Bool {
   }
 }
 
+// Whether a word of this size can hold the matrix, at any shift.
+pub spec fn can_hold(exact: Matrix, bits: Int) -> Bool {
+  any chosen: Coefficients { is_rounding_of(chosen, exact) and fits_word(chosen, bits) }
+}
+
 // Uses the largest shift at which every coefficient fits in `bits`, sign included.
 pub fn choose(exact: Matrix, bits: Size) -> Coefficients {
   claim if succeeds { fits_word(result, bits) and is_rounding_of(result, exact) }
@@ -62,6 +67,11 @@ pub fn choose(exact: Matrix, bits: Size) -> Coefficients {
     if is_rounding_of(other, exact) and fits_word(other, bits) and not is_zero(exact) {
       succeeds and other.shift <= result.shift
     }
+  }
+
+  // A refusal names the smallest word that would do.
+  claim if bits >= 1 and not is_zero(exact) and fails WordTooSmall { needed_bits } {
+    can_hold(exact, needed_bits) and not can_hold(exact, needed_bits - 1)
   }
 
   var shift = shift_limit(exact, bits)
@@ -83,7 +93,18 @@ pub fn choose(exact: Matrix, bits: Size) -> Coefficients {
     }
 
     if needed_bits <= bits { return candidate }
-    if shift == 0 { fail WordTooSmall { needed_bits } }
+    if shift == 0 {
+      prove every other: Coefficients {
+        if needed_bits > 2 and is_rounding_of(other, exact) {
+          not fits_word(other, needed_bits - 1)
+        }
+      } by {
+        no_shift_takes_less_room(candidate, other, exact, needed_bits - 1)
+      }
+
+      fail WordTooSmall { needed_bits }
+    }
+
     shift -= 1
   }
 }

@@ -41,3 +41,12 @@ test "no larger shift fits, and a word is only refused if none does" (
     none => expect choose(exact, bits) fails WordTooSmall { .. }
   }
 }
+
+test "the size that a refusal names is the first that's accepted" (small: SmallMatrix) {
+  exact = small.exact()
+  _ = choose(exact, 1) catch refusal {
+    expect choose(exact, refusal.needed_bits) succeeds
+    expect choose(exact, refusal.needed_bits - 1) fails WordTooSmall { .. }
+    return
+  }
+}

@@ -1,4 +1,4 @@
-// Why `choose` doesn't miss a shift that fits.
+// Why `choose` misses no shift that fits, and names the smallest word.
 part of coefficients
 
 proof fn same_shift_same_fit(chosen: Coefficients, other: Coefficients, exact: Matrix, bits: Int) {
@@ -75,4 +75,59 @@ proof fn entry_limits_shift(whole: Int, numerator: Int, denominator: Int, shift:
     prove power(2, above + shift) < power(2, bits + below)
     if bits + below <= above + shift { big.power_of_two_is_monotonic(bits + below, above + shift) }
   }
+}
+
+// What fits at some shift also fits at a shift of 0.
+proof fn no_shift_takes_less_room(
+  unshifted: Coefficients,
+  other: Coefficients,
+  exact: Matrix,
+  bits: Int,
+) {
+  require is_rounding_of(unshifted, exact),
+    is_rounding_of(other, exact),
+    unshifted.shift == 0,
+    bits >= 2
+  claim if fits_word(other, bits) { fits_word(unshifted, bits) }
+
+  if other.shift == 0 {
+    same_shift_same_fit(unshifted, other, exact, bits)
+  } else if fits_word(other, bits) {
+    prove every at in 0..3 {
+      every column in 0..3 { fits(unshifted.rows[at][column].value(), bits) }
+    } by {
+      entry_is_near(unshifted, exact, at, column)
+      entry_is_near(other, exact, at, column)
+      entry_fits_unshifted(
+        unshifted.rows[at][column].value(),
+        other.rows[at][column].value(),
+        exact.rows[at][column].value(),
+        exact.denominator.value(),
+        other.shift,
+        bits,
+      )
+    }
+  }
+}
+
+// An entry that's too large is at least 1, so a shift adds more to it than rounding can take off.
+proof fn entry_fits_unshifted(
+  whole: Int,
+  shifted: Int,
+  numerator: Int,
+  denominator: Int,
+  shift: Int,
+  bits: Int,
+) {
+  require denominator > 0, shift >= 1, bits >= 2, fits(shifted, bits)
+  require is_near(whole, numerator, denominator, 0), is_near(shifted, numerator, denominator, shift)
+  claim fits(whole, bits)
+
+  limit = power(2, bits - 1)
+  prove limit >= 2 and power(2, shift) >= 2
+  mul_monotonic(2, power(2, shift), max(numerator, -numerator))
+  mul_monotonic(2, limit, denominator)
+  mul_monotonic(shifted, limit - 1, denominator)
+  mul_monotonic(-limit, shifted, denominator)
+  prove -limit * denominator <= numerator <= (limit - 1) * denominator
 }
