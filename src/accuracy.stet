@@ -1,4 +1,6 @@
 // How far the integer matrix's outputs can be from the exact ones.
+part proofs/accuracy
+
 import big { Integer, power }
 import ./coefficients { Coefficients }
 import ./conversion { Matrix }
@@ -12,6 +14,13 @@ import ./vector { Axis, Vector }
 // too.
 pub data WorstError { before_shift: Fraction, after_shift: Fraction, channel: Axis, input: Vector }
 
+// How far an output is from what the exact matrix gives, times the matrix's denominator.
+pub spec fn output_error(exact: Matrix, chosen: Coefficients, channel: Axis, input: Vector) -> Int {
+  error = output(chosen, channel, input) * exact.denominator.value()
+    - weighted_sum(exact.rows[channel], input)
+  max(error, -error)
+}
+
 // Whether an output is no further than `bound` from what the exact matrix gives.
 pub spec fn is_within(
   bound: Fraction,
@@ -20,15 +29,48 @@ pub spec fn is_within(
   channel: Axis,
   input: Vector,
 ) -> Bool {
+  output_error(exact, chosen, channel, input) * bound.denominator.value()
+    <= bound.numerator.value() * exact.denominator.value()
+}
+
+// Whether `bound` is at most one code above an output's error.
+pub spec fn is_nearly_reached(
+  bound: Fraction,
+  exact: Matrix,
+  chosen: Coefficients,
+  channel: Axis,
+  input: Vector,
+) -> Bool {
   denominator = exact.denominator.value()
-  error = output(chosen, channel, input) * denominator - weighted_sum(exact.rows[channel], input)
-  max(error, -error) * bound.denominator.value() <= bound.numerator.value() * denominator
+  bound.numerator.value() * denominator
+    <= (output_error(exact, chosen, channel, input) + denominator) * bound.denominator.value()
 }
 
 // How far a row's sum is above the exact output, times 2^shift and the matrix's denominator.
-spec fn drift(exact: Matrix, chosen: Coefficients, channel: Axis, input: Vector) -> Int {
+pub spec fn drift(exact: Matrix, chosen: Coefficients, channel: Axis, input: Vector) -> Int {
   weighted_sum(chosen.rows[channel], input) * exact.denominator.value()
     - weighted_sum(exact.rows[channel], input) * power(2, chosen.shift)
+}
+
+// Whether the channel and the input are the worst before the shift, and `before_shift` is their
+// error.
+pub spec fn is_worst(
+  worst: WorstError,
+  exact: Matrix,
+  chosen: Coefficients,
+  input_bits: Size,
+) -> Bool {
+  named = drift(exact, chosen, worst.channel, worst.input)
+  largest = max(named, -named)
+  is_valid(worst.input, input_bits)
+    and worst.before_shift.equals(largest, exact.denominator.value() * power(2, chosen.shift))
+    and every input: Vector {
+      every channel in 0..3 {
+        if is_valid(input, input_bits) {
+          -largest <= drift(exact, chosen, channel, input) <= largest
+        }
+      }
+    }
 }
 
 pub fn worst_error(exact: Matrix, chosen: Coefficients, input_bits: Size) -> WorstError {
@@ -39,6 +81,16 @@ pub fn worst_error(exact: Matrix, chosen: Coefficients, input_bits: Size) -> Wor
       }
     }
   }
+
+  claim is_worst(result, exact, chosen, input_bits)
+
+  // The bound adds just what the shift can round off, which is half a code if there is a shift.
+  claim result.after_shift.denominator == result.before_shift.denominator
+  claim 2 * (result.after_shift.numerator.value() - result.before_shift.numerator.value())
+    == if chosen.shift == 0 { 0 } else { result.after_shift.denominator.value() }
+
+  // Nobody buys a wider word for an error that's far from any real one.
+  claim is_nearly_reached(result.after_shift, exact, chosen, result.channel, result.input)
 
   drifts = [
     worst_drift(exact, chosen, 0, input_bits),
@@ -67,6 +119,15 @@ pub fn worst_error(exact: Matrix, chosen: Coefficients, input_bits: Size) -> Wor
     }
   }
 
+  proof shift_hides_half(
+    after_shift,
+    largest.value(),
+    exact,
+    chosen,
+    channel,
+    drifts[channel].input,
+  )
+
   WorstError {
     before_shift: Fraction { numerator: largest, denominator: code },
     after_shift,
@@ -83,6 +144,12 @@ fn worst_drift(exact: Matrix, chosen: Coefficients, channel: Axis, input_bits: S
     }
   }
 
+  claim is_valid(result.input, input_bits) and result.sum.value() >= 0
+  claim result.sum.value() == max(
+    drift(exact, chosen, channel, result.input),
+    -drift(exact, chosen, channel, result.input),
+  )
+
   errors = vector.subtract(
     vector.scale(chosen.rows[channel], exact.denominator),
     coefficients.scaled_row(exact, channel, chosen.shift),
@@ -95,30 +162,4 @@ fn worst_drift(exact: Matrix, chosen: Coefficients, channel: Axis, input_bits: S
   reach = inputs.reach(errors, input_bits)
   below = Extreme { input: reach.lowest.input, sum: reach.lowest.sum.neg() }
   if below.sum.compare(reach.highest.sum) >= 0 { below } else { reach.highest }
-}
-
-proof fn shift_adds_half(
-  bound: Fraction,
-  largest: Int,
-  exact: Matrix,
-  chosen: Coefficients,
-  channel: Axis,
-  input: Vector,
-) {
-  require -largest <= drift(exact, chosen, channel, input) <= largest
-  require bound.numerator.value()
-    == largest + power(2, chosen.shift) / 2 * exact.denominator.value()
-  require bound.denominator.value() == exact.denominator.value() * power(2, chosen.shift)
-  claim is_within(bound, exact, chosen, channel, input)
-
-  one = power(2, chosen.shift)
-  denominator = exact.denominator.value()
-  rounded_by = output(chosen, channel, input) * one - weighted_sum(chosen.rows[channel], input)
-  prove -(one / 2) <= rounded_by <= one / 2
-  mul_monotonic(rounded_by, one / 2, denominator)
-  error = output(chosen, channel, input) * denominator - weighted_sum(exact.rows[channel], input)
-
-  // The error is what the shift rounds off, plus what the coefficients cause.
-  prove error * one == rounded_by * denominator + drift(exact, chosen, channel, input)
-  mul_monotonic(max(error, -error) * one, bound.numerator.value(), denominator)
 }

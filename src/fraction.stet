@@ -11,6 +11,11 @@ pub fn Fraction.of(numerator: Int, denominator: Int) -> Fraction {
   Fraction { numerator: Integer.from_int(numerator), denominator: Integer.from_int(denominator) }
 }
 
+// Whether the value is `numerator / denominator`.
+pub spec fn Fraction.equals(self, numerator: Int, denominator: Int) -> Bool {
+  denominator > 0 and @numerator.value() * denominator == numerator * @denominator.value()
+}
+
 // Reads a decimal such as -0.077 or a fraction such as 1/3, and keeps every digit.
 pub fn parse(text: Str) -> Fraction? {
   if text.cut('/') is (above, some(below)) {
