@@ -27,8 +27,19 @@ pub spec fn drive(exact: Matrix, color: Color, channel: Axis) -> Int {
     + (if color.has_blue { row[2].value() } else { 0 })
 }
 
+// Whether the channel is out of range on that side, and by just that much.
+pub spec fn is_overrun(found: Overrun, exact: Matrix, color: Color, channel: Axis) -> Bool {
+  needed = drive(exact, color, channel)
+  full = exact.denominator.value()
+  match found {
+    :below_zero(amount) => needed < 0 and amount.equals(-needed, full)
+    :above_full(amount) => needed > full and amount.equals(needed - full, full)
+  }
+}
+
 pub fn overrun(exact: Matrix, color: Color, channel: Axis) -> Overrun? {
   claim (result is none) == (0 <= drive(exact, color, channel) <= exact.denominator.value())
+  claim if result is some(found) { is_overrun(found, exact, color, channel) }
 
   row = exact.rows[channel]
   var needed = Integer.from_int(0)
