@@ -13,6 +13,12 @@ pub spec fn holds(accumulator: Accumulator, sum: Int) -> Bool {
   accumulator.lowest.value() <= sum <= accumulator.highest.value() and fits(sum, accumulator.bits)
 }
 
+pub spec fn is_reached(sum: Int, chosen: Coefficients, input_bits: Size) -> Bool {
+  any input: Vector {
+    is_valid(input, input_bits) and any row in chosen.rows { weighted_sum(row, input) == sum }
+  }
+}
+
 pub fn needed(chosen: Coefficients, input_bits: Size) -> Accumulator {
   // A product or a partial sum is the whole sum of a valid input whose other channels are 0. So
   // this covers adding in any order, with the half for rounding first, last or in between.
@@ -25,6 +31,9 @@ pub fn needed(chosen: Coefficients, input_bits: Size) -> Accumulator {
     }
   }
 
+  // Both ends of the range are reached, and no smaller word holds them.
+  claim is_reached(result.lowest.value(), chosen, input_bits)
+  claim is_reached(result.highest.value() - power(2, chosen.shift) / 2, chosen, input_bits)
   claim not fits(result.lowest.value(), result.bits - 1)
     or not fits(result.highest.value(), result.bits - 1)
 
