@@ -98,3 +98,21 @@ test "a reader that goes away ends the tool with 141" with scenarios {
     expect process.wait_for_exit(1m) == 141
   })
 }
+
+test "a white is shared however it's written, and not if it's a digit off" with scenarios {
+  with_tool(() => {
+    primaries = "red 0.708 0.292\ngreen 0.170 0.797\nblue 0.131 0.046\n"
+    write_file("same", "{primaries}white 6254/20000 +.329")
+    expect run_command("same 709 --bits 64").stdout.contains("\nGray: exact\n")
+
+    write_file("near", "{primaries}white 0.3127 0.329000000001")
+    expect run_command("near 709 --bits 64").stdout.contains("\nGray: the whites differ\n")
+  })
+}
+
+test "gray is exact where the whites differ by too little for the word to tell" with scenarios {
+  with_tool(() => {
+    write_file("near", "red 0.708 0.292\ngreen 0.170 0.797\nblue 0.131 0.046\nwhite 0.3127 0.3291")
+    expect run_command("near 709 --bits 8").stdout.contains("\nGray: exact\n")
+  })
+}

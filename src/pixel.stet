@@ -23,6 +23,10 @@ pub spec fn leaves_gray_unchanged(chosen: Coefficients, level: Integer) -> Bool 
   }
 }
 
+pub spec fn leaves_every_gray_unchanged(chosen: Coefficients) -> Bool {
+  every level: Integer { leaves_gray_unchanged(chosen, level) }
+}
+
 // From the measurements to the pixel: with a shared white, every gray comes out as it went in.
 pub proof fn gray_stays_gray(
   source: Measurements,
@@ -42,6 +46,26 @@ pub proof fn gray_stays_gray(
       and coefficients.choose(conversion.between(from, to), bits) returns chosen {
     conversion.same_point_is_shared(from, to, source.white, target.white)
     level_is_kept(chosen, level)
+  }
+}
+
+// The rows' sums settle it both ways, since a gray of 2^shift comes out as those sums.
+pub proof fn sums_decide_gray(chosen: Coefficients, one: Integer) {
+  require one.value() == power(2, chosen.shift)
+  claim leaves_every_gray_unchanged(chosen) == coefficients.keeps_gray(chosen)
+
+  if coefficients.keeps_gray(chosen) {
+    prove every level: Integer { leaves_gray_unchanged(chosen, level) } by {
+      level_is_kept(chosen, level)
+    }
+  } else {
+    prove every at, row in chosen.rows {
+      output(chosen, at, [one, one, one]) == vector.total(row)
+    } by {
+      prove weighted_sum(row, [one, one, one]) == vector.total(row) * one.value()
+    }
+
+    prove not leaves_gray_unchanged(chosen, one)
   }
 }
 

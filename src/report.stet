@@ -7,7 +7,8 @@ import ./coefficients { Coefficients }
 import ./conversion { Matrix }
 import ./fraction { Fraction }
 import ./gamut
-import ./panel { channel_names }
+import ./panel { Measurements, Panel, channel_names }
+import ./pixel
 import ./vector { Axis }
 
 pub fn text(exact: Matrix, chosen: Coefficients, bits: Size, input_bits: Size) -> Text {
@@ -39,15 +40,36 @@ fn integer_section(chosen: Coefficients, bits: Size) -> Text {
 }
 
 fn gray_section(chosen: Coefficients) -> Text {
+  claim result.starts_with("Gray: exact\n") == pixel.leaves_every_gray_unchanged(chosen)
+
   one = Integer.from_int(1).shl(chosen.shift)
+  proof pixel.sums_decide_gray(chosen, one)
   sums = chosen.rows.map(row => vector.sum(row))
-  if sums.all(sum => sum == one) {
+  if sums.all(sum => sum.compare(one) == 0) {
     return "Gray: exact\n  Every row adds up to {one}, so equal inputs come out unchanged.\n"
   }
 
   "Gray: the whites differ\n"
     + "  The rows add up to {sums[0]}, {sums[1]} and {sums[2]}, where {one} stands for 1.\n"
     + "  Each is the nearest sum to the source's white.\n"
+}
+
+// From the measurements to the words: the report never says that a shared white differs.
+pub proof fn shared_white_is_called_exact(source: Measurements, target: Measurements, bits: Size) {
+  require panel.is_same_point(source.white, target.white)
+  claim if Panel(source) returns from
+      and Panel(target) returns to
+      and coefficients.choose(conversion.between(from, to), bits) returns chosen {
+    gray_section(chosen).starts_with("Gray: exact\n")
+  }
+
+  if Panel(source) returns from
+      and Panel(target) returns to
+      and coefficients.choose(conversion.between(from, to), bits) returns chosen {
+    prove every level: Integer { pixel.leaves_gray_unchanged(chosen, level) } by {
+      pixel.gray_stays_gray(source, target, bits, level)
+    }
+  }
 }
 
 fn error_section(exact: Matrix, chosen: Coefficients, input_bits: Size) -> Text {
