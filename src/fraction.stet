@@ -1,6 +1,7 @@
 // Exact fractions of any size, and how they're read and printed.
 import big { Integer, Nat }
 import system
+import ./numeral { Ratio }
 
 // A fraction needn't be in lowest terms, so `==` doesn't compare values. Only `text` reduces one.
 pub data Fraction { numerator: Integer, denominator: Integer } where denominator.sign() > 0
@@ -16,20 +17,48 @@ pub spec fn Fraction.equals(self, numerator: Int, denominator: Int) -> Bool {
   denominator > 0 and @numerator.value() * denominator == numerator * @denominator.value()
 }
 
+// Whether both are none, or both have the same value.
+pub spec fn has_value(fraction: Fraction?, value: Ratio?) -> Bool {
+  match value {
+    some(ratio) => fraction is some(found) and found.equals(ratio.numerator, ratio.denominator)
+    none => fraction is none
+  }
+}
+
 // Reads a decimal such as -0.077 or a fraction such as 1/3, and keeps every digit.
 pub fn parse(text: Str) -> Fraction? {
+  claim has_value(result, numeral.value_of(text))
+
+  if text.strip_prefix("-") is some(rest) {
+    size = try parse_unsigned(rest)
+    return Fraction { ..size, numerator: size.numerator.neg() }
+  }
+
+  parse_unsigned(text.strip_prefix("+") else text)
+}
+
+fn parse_unsigned(text: Str) -> Fraction? {
+  claim has_value(result, numeral.unsigned_value_of(text))
+
   if text.cut('/') is (above, some(below)) {
-    numerator = try Integer.parse_decimal(above, system.no_limit)
-    denominator = (try Nat.parse_decimal(below, system.no_limit)).to_integer()
+    numerator = try parse_digits(above)
+    denominator = try parse_digits(below)
     if denominator.is_zero() { return none }
     return Fraction { numerator, denominator }
   }
 
   (whole, after_point) = text.cut('.')
   places = after_point else ""
-  if not places.bytes.all(byte => byte.is_digit()) { return none }
-  numerator = try Integer.parse_decimal("{whole}{places}", system.no_limit)
+  proof numeral.joined_digits(whole, places)
+  numerator = try parse_digits("{whole}{places}")
   Fraction { numerator, denominator: power_of_ten(places.size) }
+}
+
+fn parse_digits(text: Str) -> Integer? {
+  claim (result is not none) == (text.size > 0 and numeral.is_digits(text))
+  claim if result is some(number) { number.value() == value_of_digits(text, 10) }
+
+  (try Nat.parse_decimal(text, system.no_limit)).to_integer()
 }
 
 fn power_of_ten(exponent: Size) -> Integer { Integer.from_int(10).pow(exponent) }

@@ -13,6 +13,13 @@ test "decimals and fractions are read exactly" {
     == "1000000000000000000000001/10000000000000000000000000"
 }
 
+test "a number has at most one sign, at its front" {
+  expect reduced("-.5") == "-1/2"
+  expect reduced("-05.") == "-5"
+  expect reduced("+01/02") == "1/2"
+  expect parse(each("+", "--1", "-+1", "+-1", "+-1/2", "1/+2", "-/2", "1-", "-.", "1/00")) is none
+}
+
 test "anything else isn't a number" {
   text = each("", ".", "-", ".-5", "1.2.3", "0,64", "1e3", "1/0", "1/-3", "1/", "0.5/2", "nan")
   expect parse(text) is none
