@@ -1,5 +1,7 @@
 // Exact fractions of any size, and how they're read and printed.
-import big { Integer, Nat }
+part proofs/fraction
+
+import big { Integer, Nat, power }
 import system
 import ./numeral { Ratio }
 
@@ -77,25 +79,75 @@ pub fn Fraction.to_fixed(self, places: Size) -> Text {
   "{sign}{with_point(@units(places, :half_up), places)}"
 }
 
+// Whether the text is a number that's never below the fraction's size, nor over 0.1% above it.
+pub spec fn Fraction.is_rounded_up_to(self, text: [u8]) -> Bool {
+  printed = numeral.value_of(text) else return false
+  size = @numerator.magnitude.value() * printed.denominator
+  bound = printed.numerator * @denominator.value()
+  size <= bound and 1000 * bound <= 1001 * size
+}
+
 // The number without its sign, to four significant digits or as a whole number. It's rounded up, so
 // a bound stays a bound, and only 0 prints as 0.
 pub fn Fraction.size_rounded_up(self) -> Text {
-  if @numerator.is_zero() { return "0" }
+  claim @is_rounded_up_to(result)
+
+  if @numerator.is_zero() { return with_point(@numerator, 0) }
 
   // The lengths place the first digit to within one.
   var places = max(3 + @denominator.decimal().size - @numerator.magnitude.decimal().size, 0)
-  if @units(places, :down).decimal().size < 4 { places += 1 }
-  with_point(@units(places, :up), places).without_trailing_zeros()
+  proof lengths_give_four_digits(@numerator.magnitude.value(), @denominator.value(), places + 1)
+  if @units(places, :down).compare(Integer.from_int(1000)) < 0 { places += 1 }
+  prove @numerator.magnitude.value() * power(10, places) >= 1000 * @denominator.value()
+
+  units = @units(places, :up)
+  text = shortest(units, places)
+  proof rounding_up_is_close(self, units.value(), power(10, places), text)
+  text
 }
 
 // The number without its sign, times 10^places.
 fn Fraction.units(self, places: Size, rounding: Round) -> Integer {
+  claim result.value() >= 0
+  claim big.is_rounded_quotient(
+    result.value(),
+    @numerator.magnitude.value() * power(10, places),
+    @denominator.value(),
+    rounding,
+  )
+
   divide(@numerator.abs().mul(power_of_ten(places)), @denominator, rounding)
 }
 
+// Like `with_point`, but with no zeros at the end of the places.
+fn shortest(units: Integer, places: Size) -> Text {
+  proved require units.value() >= 0
+  claim numeral.value_of(result) is some(printed)
+    and printed.denominator > 0
+    and printed.numerator * power(10, places) == units.value() * printed.denominator
+
+  if places == 0 { return with_point(units, 0) }
+  tens = units.div_rem_floor(Integer.from_int(10)) else panic("10 isn't 0")
+  if tens.remainder.is_zero() {
+    shortest(tens.quotient, places - 1)
+  } else {
+    with_point(units, places)
+  }
+}
+
 fn with_point(units: Integer, places: Size) -> Text {
+  proved require units.value() >= 0
+  claim numeral.value_of(result) is some(printed)
+    and printed.numerator == units.value()
+    and printed.denominator == power(10, places)
+
   digits = units.decimal().pad_start(places + 1, '0')
   point = digits.size - places
+  proof {
+    padding_keeps_value(units.value(), places + 1)
+    point_divides(digits, point)
+  }
+
   if places == 0 { digits } else { "{digits[..point]}.{digits[point..]}" }
 }
 

@@ -48,3 +48,13 @@ test "a size is rounded up to four digits" {
   expect Fraction.of(1, 3_000_000_000).size_rounded_up() == "0.0000000003334"
   expect Fraction.of(0, 9).size_rounded_up() == "0"
 }
+
+test "a size has four digits on both sides of a power of ten" {
+  expect Fraction.of(9999, 10000).size_rounded_up() == "0.9999"
+  expect Fraction.of(1, 1).size_rounded_up() == "1"
+  expect Fraction.of(100001, 100000).size_rounded_up() == "1.001"
+  expect Fraction.of(99981, 100).size_rounded_up() == "999.9"
+  expect Fraction.of(99991, 100).size_rounded_up() == "1000"
+  expect Fraction.of(100001, 100).size_rounded_up() == "1001"
+  expect Fraction.of(1, 1_000_000).size_rounded_up() == "0.000001"
+}
