@@ -67,16 +67,30 @@ fn power_of_ten(exponent: Size) -> Integer { Integer.from_int(10).pow(exponent) 
 
 // The fraction in lowest terms, or just the numerator if it's a whole number.
 pub fn Fraction.text(self) -> Text {
+  claim has_value(self, numeral.value_of(result))
+
   common = @numerator.magnitude.gcd(@denominator.magnitude).to_integer()
-  numerator = divide(@numerator, common, :down)
-  denominator = divide(@denominator, common, :down)
-  if denominator.to_int() == 1 { "{numerator}" } else { "{numerator}/{denominator}" }
+  numerator = divide_exactly(@numerator.abs(), common)
+  denominator = divide_exactly(@denominator, common)
+  prove common.value() > 0 and denominator.value() > 0 and numerator.value() >= 0
+  prove numerator.value() * @denominator.value()
+    == @numerator.magnitude.value() * denominator.value()
+  @with_sign(with_slash(numerator, denominator))
 }
 
 // The nearest decimal with this many places. A negative number keeps its sign, however small it is.
 pub fn Fraction.to_fixed(self, places: Size) -> Text {
-  sign = if @numerator.negative { "-" } else { "" }
-  "{sign}{with_point(@units(places, :half_up), places)}"
+  claim numeral.value_of(result) is some(printed)
+    and printed.denominator == power(10, places)
+    and @is_nearest(printed)
+
+  @with_sign(with_point(@units(places, :half_up), places))
+}
+
+// Whether no other ratio with this denominator is closer.
+pub spec fn Fraction.is_nearest(self, printed: Ratio) -> Bool {
+  error = printed.numerator * @denominator.value() - @numerator.value() * printed.denominator
+  2 * max(error, -error) <= @denominator.value()
 }
 
 // Whether the text is a number that's never below the fraction's size, nor over 0.1% above it.
@@ -135,11 +149,29 @@ fn shortest(units: Integer, places: Size) -> Text {
   }
 }
 
+fn Fraction.with_sign(self, size: Str) -> Text {
+  proved require numeral.unsigned_value_of(size) is not none
+  claim numeral.unsigned_value_of(size) is some(unsigned)
+    and numeral.value_of(result) is some(printed)
+    and printed.numerator
+      == (if @numerator.negative { -unsigned.numerator } else { unsigned.numerator })
+    and printed.denominator == unsigned.denominator
+
+  if @numerator.negative { "-{size}" } else { size }
+}
+
+fn with_slash(numerator: Integer, denominator: Integer) -> Text {
+  proved require numerator.value() >= 0, denominator.value() > 0
+  claim numeral.is_unsigned(result, numerator.value(), denominator.value())
+
+  if denominator.to_int() == 1 { return with_point(numerator, 0) }
+  proof slash_divides(numerator.value(), denominator.value())
+  "{numerator.decimal()}/{denominator.decimal()}"
+}
+
 fn with_point(units: Integer, places: Size) -> Text {
   proved require units.value() >= 0
-  claim numeral.value_of(result) is some(printed)
-    and printed.numerator == units.value()
-    and printed.denominator == power(10, places)
+  claim numeral.is_unsigned(result, units.value(), power(10, places))
 
   digits = units.decimal().pad_start(places + 1, '0')
   point = digits.size - places
@@ -153,4 +185,13 @@ fn with_point(units: Integer, places: Size) -> Text {
 
 fn divide(dividend: Integer, divisor: Integer, rounding: Round) -> Integer {
   dividend.div_rounded(divisor, rounding) else panic("the divisor isn't 0")
+}
+
+// big's gcd isn't proved, so a wrong one stops the command and can't change a printed value.
+fn divide_exactly(dividend: Integer, divisor: Integer) -> Integer {
+  claim result.value() * divisor.value() == dividend.value()
+
+  division = dividend.div_rem_floor(divisor) else panic("the divisor isn't 0")
+  if not division.remainder.is_zero() { panic("a common divisor leaves no remainder") }
+  division.quotient
 }

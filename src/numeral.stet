@@ -42,6 +42,12 @@ pub spec fn decimal_value(whole: [u8], places: [u8]) -> Ratio? {
   }
 }
 
+// Whether the text has no sign, and spells just this numerator over this denominator.
+pub spec fn is_unsigned(text: [u8], numerator: Int, denominator: Int) -> Bool {
+  unsigned_value_of(text) == Ratio { numerator, denominator }
+    and value_of(text) == Ratio { numerator, denominator }
+}
+
 // Each digit that's put after a number makes it ten times as large.
 pub proof fn joined_digits(front: [u8], back: [u8]) {
   claim value_of_digits(front + back, 10)

@@ -24,14 +24,23 @@ proof fn point_divides(digits: [u8], point: Int) {
   require numeral.is_digits(digits), 0 < point <= digits.size
 
   spec text = if point == digits.size { digits } else { digits[..point] + "." + digits[point..] }
-  claim numeral.value_of(text) is some(printed)
-    and printed.numerator == value_of_digits(digits, 10)
-    and printed.denominator == power(10, digits.size - point)
+  claim numeral.is_unsigned(text, value_of_digits(digits, 10), power(10, digits.size - point))
 
   prove digits[..point] + digits[point..] == digits
   numeral.joined_digits(digits[..point], digits[point..])
   prove text.find('/') is none
   prove point == digits.size or text.find('.') == some(point)
+}
+
+proof fn slash_divides(numerator: Int, denominator: Int) {
+  require numerator >= 0, denominator > 0
+
+  spec text = decimal(numerator) + "/" + decimal(denominator)
+  claim numeral.is_unsigned(text, numerator, denominator)
+
+  decimal_back(numerator)
+  decimal_back(denominator)
+  prove text.find('/') == some(decimal(numerator).size)
 }
 
 proof fn length_bounds(number: Int) {
