@@ -13,6 +13,18 @@ pub spec fn holds(accumulator: Accumulator, sum: Int) -> Bool {
   accumulator.lowest.value() <= sum <= accumulator.highest.value() and fits(sum, accumulator.bits)
 }
 
+// Whether no valid input overflows a word of this size, with or without the half for rounding.
+pub spec fn is_wide_enough(bits: Int, chosen: Coefficients, input_bits: Size) -> Bool {
+  every input: Vector {
+    every row in chosen.rows {
+      if is_valid(input, input_bits) {
+        fits(weighted_sum(row, input), bits)
+          and fits(weighted_sum(row, input) + power(2, chosen.shift) / 2, bits)
+      }
+    }
+  }
+}
+
 pub spec fn is_reached(sum: Int, chosen: Coefficients, input_bits: Size) -> Bool {
   any input: Vector {
     is_valid(input, input_bits) and any row in chosen.rows { weighted_sum(row, input) == sum }

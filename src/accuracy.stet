@@ -6,6 +6,7 @@ import ./coefficients { Coefficients }
 import ./conversion { Matrix }
 import ./fraction { Fraction }
 import ./inputs { Extreme, is_valid }
+import ./numeral
 import ./pixel { output, weighted_sum }
 import ./vector { Axis, Vector }
 
@@ -31,6 +32,19 @@ pub spec fn is_within(
 ) -> Bool {
   output_error(exact, chosen, channel, input) * bound.denominator.value()
     <= bound.numerator.value() * exact.denominator.value()
+}
+
+// Whether the text is a number, and no output for a valid input is further off than that.
+pub spec fn is_bound(figure: [u8], exact: Matrix, chosen: Coefficients, input_bits: Size) -> Bool {
+  bound = numeral.value_of(figure) else return false
+  every input: Vector {
+    every channel in 0..3 {
+      if is_valid(input, input_bits) {
+        output_error(exact, chosen, channel, input) * bound.denominator
+          <= bound.numerator * exact.denominator.value()
+      }
+    }
+  }
 }
 
 // Whether `bound` is at most one code above an output's error.

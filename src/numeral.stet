@@ -2,7 +2,6 @@
 // claims.
 import big { power }
 
-// Every denominator here is above 0.
 pub spec data Ratio { numerator: Int, denominator: Int }
 
 pub spec fn is_digits(text: [u8]) -> Bool {
@@ -11,6 +10,8 @@ pub spec fn is_digits(text: [u8]) -> Bool {
 
 // The value of a decimal or a fraction, with or without a sign, or none for any other text.
 pub spec fn value_of(text: [u8]) -> Ratio? {
+  claim if result is some(ratio) { ratio.denominator > 0 }
+
   if text.starts_with("-") {
     size = try unsigned_value_of(text[1..])
     return Ratio { numerator: -size.numerator, denominator: size.denominator }

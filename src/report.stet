@@ -12,6 +12,9 @@ import ./pixel
 import ./vector { Axis }
 
 pub fn text(exact: Matrix, chosen: Coefficients, bits: Size, input_bits: Size) -> Text {
+  // The words take these for granted.
+  proved require coefficients.is_rounding_of(chosen, exact), coefficients.fits_word(chosen, bits)
+
   sections = [
     exact_section(exact),
     decimal_section(exact),
@@ -73,8 +76,15 @@ pub proof fn shared_white_is_called_exact(source: Measurements, target: Measurem
 }
 
 fn error_section(exact: Matrix, chosen: Coefficients, input_bits: Size) -> Text {
+  claim any figure: Text {
+    result.starts_with("Worst error: at most {figure} output codes\n")
+      and accuracy.is_bound(figure, exact, chosen, input_bits)
+  }
+
   worst = accuracy.worst_error(exact, chosen, input_bits)
-  heading = "Worst error: at most {worst.after_shift.size_rounded_up()} output codes\n"
+  figure = worst.after_shift.size_rounded_up()
+  proof accuracy.rounding_up_keeps_bound(figure, worst.after_shift, exact, chosen, input_bits)
+  heading = "Worst error: at most {figure} output codes\n"
   if worst.before_shift.numerator.is_zero() {
     return heading + "  The coefficients are exact, and add nothing to it.\n"
   }
@@ -86,12 +96,20 @@ fn error_section(exact: Matrix, chosen: Coefficients, input_bits: Size) -> Text 
 }
 
 fn accumulator_section(chosen: Coefficients, input_bits: Size) -> Text {
+  claim any bits: Size {
+    result.starts_with("Accumulator: {bits} bits, signed\n")
+      and accumulator.is_wide_enough(bits, chosen, input_bits)
+  }
+
   needed = accumulator.needed(chosen, input_bits)
   "Accumulator: {needed.bits} bits, signed\n"
     + "  With {input_bits}-bit inputs, sums in any order stay from {needed.lowest} to {needed.highest}.\n"
 }
 
 fn gamut_section(exact: Matrix) -> Text {
+  claim result.starts_with("Source colors that the target can't show: none")
+    == every color: gamut.Color { gamut.is_in_range(exact, color) }
+
   missing = gamut.missing_colors(exact)
   if missing.is_empty() { return "Source colors that the target can't show: none\n" }
 

@@ -62,3 +62,60 @@ proof fn shift_hides_half(
   mul_monotonic(2 * (one / 2), one, denominator)
   mul_monotonic(bound.numerator.value(), (error + denominator) * one, denominator)
 }
+
+pub proof fn rounding_up_keeps_bound(
+  figure: [u8],
+  bound: Fraction,
+  exact: Matrix,
+  chosen: Coefficients,
+  input_bits: Size,
+) {
+  require bound.is_rounded_up_to(figure)
+  require every input: Vector {
+    every channel in 0..3 {
+      if is_valid(input, input_bits) { is_within(bound, exact, chosen, channel, input) }
+    }
+  }
+
+  claim is_bound(figure, exact, chosen, input_bits)
+
+  if numeral.value_of(figure) is some(printed) {
+    prove every input: Vector {
+      every channel in 0..3 {
+        if is_valid(input, input_bits) {
+          output_error(exact, chosen, channel, input) * printed.denominator
+            <= printed.numerator * exact.denominator.value()
+        }
+      }
+    } by {
+      if is_valid(input, input_bits) {
+        error = numeral.Ratio {
+          numerator: output_error(exact, chosen, channel, input),
+          denominator: exact.denominator.value(),
+        }
+
+        middle = numeral.Ratio {
+          numerator: bound.numerator.value(),
+          denominator: bound.denominator.value(),
+        }
+
+        mul_monotonic(
+          bound.numerator.value(),
+          bound.numerator.magnitude.value(),
+          printed.denominator,
+        )
+        order_is_transitive(error, middle, printed)
+      }
+    }
+  }
+}
+
+proof fn order_is_transitive(a: numeral.Ratio, b: numeral.Ratio, c: numeral.Ratio) {
+  require a.denominator > 0, b.denominator > 0, c.denominator > 0
+  require a.numerator * b.denominator <= b.numerator * a.denominator
+  require b.numerator * c.denominator <= c.numerator * b.denominator
+  claim a.numerator * c.denominator <= c.numerator * a.denominator
+
+  mul_monotonic(a.numerator * b.denominator, b.numerator * a.denominator, c.denominator)
+  mul_monotonic(b.numerator * c.denominator, c.numerator * b.denominator, a.denominator)
+}
