@@ -1,5 +1,6 @@
 // Reads a panel's measurements from lines such as `red 0.640 0.330`.
 import ./fraction
+import ./numeral
 import ./panel { Measurements, Point }
 
 pub type Label = red | green | blue | white
@@ -24,11 +25,37 @@ fn LineMistake.reason(self) -> Text {
   }
 }
 
+// Whether the line names this color, and then has this point's x and y.
+pub spec fn gives(line: [u8], label: Label, point: Point) -> Bool {
+  words = line.cut('#').0.word_list()
+  words.size == 3
+    and words[0].lower_ascii() == label.name
+    and fraction.has_value(point.x, numeral.value_of(words[1]))
+    and fraction.has_value(point.y, numeral.value_of(words[2]))
+}
+
+pub spec fn is_given(lines: [Str], label: Label, point: Point) -> Bool {
+  any line in lines { gives(line, label, point) }
+}
+
 pub fn parse(contents: [u8]) -> Measurements {
   // Lossy, so that a comment may be in any encoding. Some editors begin with a byte-order mark.
   text = contents.utf8_lossy()
+  read_lines(text.trim_prefix("\u{feff}").lines())
+}
+
+fn read_lines(lines: [Str]) -> Measurements {
+  claim if succeeds {
+    is_given(lines, :red, result.primaries[0])
+      and is_given(lines, :green, result.primaries[1])
+      and is_given(lines, :blue, result.primaries[2])
+      and is_given(lines, :white, result.white)
+  }
+
   var points = Map<Label, Point>()
-  for index, line in text.trim_prefix("\u{feff}").lines() {
+  for index, line in lines {
+    invariant every label, point in points { is_given(lines, label, point) }
+
     read_line(edit points, line) catch mistake { fail Mistake.on_line(index + 1, mistake) }
   }
 
@@ -39,6 +66,10 @@ pub fn parse(contents: [u8]) -> Measurements {
 }
 
 fn read_line(edit points: Map<Label, Point>, line: Str) {
+  claim every label, point in points {
+    (old points).get(label) == point or gives(line, label, point)
+  }
+
   (content, _) = line.cut('#')
   if content.is_blank() { return }
 
