@@ -58,6 +58,7 @@ pub spec fn can_hold(exact: Matrix, bits: Int) -> Bool {
 
 // Uses the largest shift at which every coefficient fits in `bits`, sign included.
 pub fn choose(exact: Matrix, bits: Size) -> Coefficients {
+  claim terminates
   claim if succeeds { fits_word(result, bits) and is_rounding_of(result, exact) }
   claim if succeeds and rows_add_up_to_one(exact) { keeps_gray(result) }
 

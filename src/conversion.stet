@@ -52,6 +52,7 @@ pub spec fn is_zero(matrix: Matrix) -> Bool {
 }
 
 pub fn between(source: Panel, target: Panel) -> Matrix {
+  claim terminates
   claim every primary in 0..3 {
     every axis in 0..3 { keeps_light(result, source, target, primary, axis) }
   }

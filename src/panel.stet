@@ -104,6 +104,7 @@ fn Point.direction(self) -> Vector {
 }
 
 pub fn Panel.new(measured: Measurements) -> Panel {
+  claim terminates
   claim succeeds
     == (not is_flat(measured)
       and (every edge in 0..3 { white_side(measured, edge) > 0 })

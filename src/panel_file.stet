@@ -39,6 +39,8 @@ pub spec fn is_given(lines: [Str], label: Label, point: Point) -> Bool {
 }
 
 pub fn parse(contents: [u8]) -> Measurements {
+  claim terminates
+
   // Lossy, so that a comment may be in any encoding. Some editors begin with a byte-order mark.
   text = contents.utf8_lossy()
   read_lines(text.trim_prefix("\u{feff}").lines())

@@ -12,6 +12,8 @@ import ./pixel
 import ./vector { Axis }
 
 pub fn text(exact: Matrix, chosen: Coefficients, bits: Size, input_bits: Size) -> Text {
+  claim terminates
+
   // The words take these for granted.
   proved require coefficients.is_rounding_of(chosen, exact), coefficients.fits_word(chosen, bits)
 
