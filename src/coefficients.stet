@@ -5,7 +5,7 @@ import big { Integer, power }
 import ./conversion { Matrix, is_zero, rows_add_up_to_one }
 import ./rounding
 import ./vector { Values, Vector, total }
-import ./word { fits }
+import ./word { WordSize, fits }
 
 // Each number stands for itself over 2^shift.
 pub data Coefficients { rows: [Vector; 3], shift: Size }
@@ -57,7 +57,7 @@ pub spec fn can_hold(exact: Matrix, bits: Int) -> Bool {
 }
 
 // Uses the largest shift at which every coefficient fits in `bits`, sign included.
-pub fn choose(exact: Matrix, bits: Size) -> Coefficients {
+pub fn choose(exact: Matrix, bits: WordSize) -> Coefficients {
   claim terminates
   claim if succeeds { fits_word(result, bits) and is_rounding_of(result, exact) }
   claim if succeeds and rows_add_up_to_one(exact) { keeps_gray(result) }
@@ -71,7 +71,7 @@ pub fn choose(exact: Matrix, bits: Size) -> Coefficients {
   }
 
   // A refusal names the smallest word that would do.
-  claim if bits >= 1 and not is_zero(exact) and fails WordTooSmall { needed_bits } {
+  claim if not is_zero(exact) and fails WordTooSmall { needed_bits } {
     can_hold(exact, needed_bits) and not can_hold(exact, needed_bits - 1)
   }
 
@@ -111,7 +111,7 @@ pub fn choose(exact: Matrix, bits: Size) -> Coefficients {
 }
 
 // With any larger shift, the largest entry would be over 2^bits. The best is a few steps below it.
-fn shift_limit(exact: Matrix, bits: Size) -> Size {
+fn shift_limit(exact: Matrix, bits: WordSize) -> Size {
   claim every other: Coefficients {
     if is_rounding_of(other, exact) and fits_word(other, bits) and not is_zero(exact) {
       other.shift <= result

@@ -67,6 +67,7 @@ pub fn between(source: Panel, target: Panel) -> Matrix {
 
   // The divisor's sign moves to the numerators, so that the denominator is positive.
   factor = target.brightness().mul_int(divisor.sign())
+  prove max(divisor.value(), -divisor.value()) * white_light(source.lights, 1) > 0
   matrix = Matrix {
     rows: [
       vector.scale([from_red[0], from_green[0], from_blue[0]], factor),

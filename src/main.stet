@@ -1,4 +1,6 @@
 // The command: reads two panels' files, and prints the report or the reason for refusing.
+must only panic explicitly
+
 import cli
 import io
 import system

@@ -5,6 +5,7 @@ import ./coefficients { Coefficients }
 import ./conversion
 import ./panel { Measurements, Panel }
 import ./vector { Axis, Vector }
+import ./word { WordSize }
 
 pub spec fn weighted_sum(row: Vector, input: Vector) -> Int {
   row[0].value() * input[0].value()
@@ -31,7 +32,7 @@ pub spec fn leaves_every_gray_unchanged(chosen: Coefficients) -> Bool {
 pub proof fn gray_stays_gray(
   source: Measurements,
   target: Measurements,
-  bits: Size,
+  bits: WordSize,
   level: Integer,
 ) {
   require panel.is_same_point(source.white, target.white)

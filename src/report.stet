@@ -10,6 +10,7 @@ import ./gamut
 import ./panel { Measurements, Panel, channel_names }
 import ./pixel
 import ./vector { Axis }
+import ./word { WordSize }
 
 pub fn text(exact: Matrix, chosen: Coefficients, bits: Size, input_bits: Size) -> Text {
   claim terminates
@@ -60,7 +61,11 @@ fn gray_section(chosen: Coefficients) -> Text {
 }
 
 // From the measurements to the words: the report never says that a shared white differs.
-pub proof fn shared_white_is_called_exact(source: Measurements, target: Measurements, bits: Size) {
+pub proof fn shared_white_is_called_exact(
+  source: Measurements,
+  target: Measurements,
+  bits: WordSize,
+) {
   require panel.is_same_point(source.white, target.white)
   claim if Panel(source) returns from
       and Panel(target) returns to

@@ -2,6 +2,9 @@
 import big { Integer, power }
 import ./vector { is_negative }
 
+// A coefficient's word has one of the sizes that the command accepts.
+pub type WordSize = Int where 1 <= it < 1 << 32
+
 // Whether a two's complement word with this many bits can hold the number.
 pub spec fn fits(number: Int, bits: Int) -> Bool {
   bits >= 1 and -power(2, bits - 1) <= number < power(2, bits - 1)
