@@ -40,6 +40,16 @@ test "the report says when every color can be shown" with scenarios {
   })
 }
 
+test "the report says when the coefficients are exact" with scenarios {
+  with_tool(() => {
+    expect run_command("709 709 --bits 12").stdout
+      .contains("at most 0.5 output codes\n  The coefficients are exact, and add nothing to it.\n")
+
+    // With no shift, nothing is rounded at all.
+    expect run_command("709 709 --bits 2").stdout.contains("at most 0 output codes\n")
+  })
+}
+
 test "inputs are as wide as the word, unless the user says otherwise" with scenarios {
   with_tool(() => {
     expect run_command("2020 709 --bits 9") == run_command("2020 709 --bits 9 --input-bits 9")
@@ -52,6 +62,7 @@ test "a word size that won't do is refused" with scenarios {
     expect run_command("2020 709 --bits 2")
       == failure(1, "the coefficients need at least 3 bits, and --bits is 2")
     expect run_command("2020 709 {each("", "--bits 0", "--bits -3", "--bits 1.5")}").exit_code == 2
+    expect run_command("2020 709 --bits 4294967296").exit_code == 2
   })
 }
 
@@ -88,6 +99,21 @@ test "a file that can't be read or understood exits with 2" with scenarios {
 
     write_file("typo", "red 0.64 0.33\nred 0.3 0.6")
     expect run_command("709 typo --bits 12") == failure(2, "typo: line 2: red is given twice")
+  })
+}
+
+test "each mistake in a file has its own message" with scenarios {
+  (contents, message) = each(
+    ("red 0.64", "line 1: expected a color and its x and y, as in: red 0.640 0.330"),
+    ("cyan 0.2 0.3", "line 1: the color has to be red, green, blue or white"),
+    ("red 0,64 0.33", "line 1: x has to be a decimal such as 0.640, or a fraction such as 1/3"),
+    ("red 0.64 1/0", "line 1: y has to be a decimal such as 0.330, or a fraction such as 1/3"),
+    ("red 0.64 0.33", "there's no line for green"),
+  )
+
+  with_tool(() => {
+    write_file("typo", contents)
+    expect run_command("typo 709 --bits 12") == failure(2, "typo: {message}")
   })
 }
 

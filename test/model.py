@@ -71,21 +71,34 @@ def all_fit(exact, shift, bits):
 
 
 def grid(section):
-    return [[Fraction(cell) for cell in line.split()[2:]] for line in section.splitlines()[2:5]]
+    return [line.split()[2:] for line in section.splitlines()[2:5]]
 
 
 def is_rounded_up(printed, value):
-    return value <= Fraction(printed) <= value * Fraction(1001, 1000)
+    """Whether it's the value rounded up to four digits or a whole number, with no spare zeros."""
+    places = next(n for n in itertools.count() if value == 0 or value * 10**n >= 1000)
+    is_plain = re.fullmatch(r"(0|[1-9]\d*)(\.\d*[1-9])?", printed)
+    return is_plain and Fraction(printed) == Fraction(math.ceil(value * 10**places), 10**places)
+
+
+def check_edge(message, points):
+    """The white has to be beyond the edge that's named, or on it, as the message says."""
+    where, *ends = re.search(r"(beyond|on) the (\w+)-(\w+) edge", message).groups()
+    corners = dict(zip(CHANNELS + ["white"], ([Fraction(n) for n in p] for p in points)))
+    (ax, ay), (bx, by) = (corners.pop(end) for end in ends)
+    opposite, white = ((bx - ax) * (y - ay) - (by - ay) * (x - ax) for x, y in corners.values())
+    assert white * opposite < 0 if where == "beyond" else white == 0
 
 
 def check_report(report, exact, shares_white, bits, input_bits):
     fractions, decimals, integers, gray, error, accumulator, gamut = report.split("\n\n")
-    assert grid(fractions) == exact
+    assert grid(fractions) == [[str(x) for x in row] for row in exact]  # in lowest terms
     assert all(
-        abs(near - x) <= Fraction(1, 2_000_000)
+        abs(Fraction(near) - x) <= Fraction(1, 2_000_000)
         for rows in zip(grid(decimals), exact) for near, x in zip(*rows)
     )
 
+    assert f"in signed {bits}-bit words" in integers and f"With {input_bits}-bit in" in accumulator
     half, shift = map(int, re.search(r"plus (\d+)\) >> (\d+)", integers).groups())
     chosen = [[int(c) for c in row] for row in grid(integers)]
     assert half == 2**shift // 2 and chosen == [best_row(row, shift) for row in exact]
@@ -97,10 +110,11 @@ def check_report(report, exact, shares_white, bits, input_bits):
     full = 2**input_bits - 1
     levels = {0, 1, full // 2, full, random.randint(0, full)}
     sums = [sum(row) for row in chosen]
-    if shares_white or gray.startswith("Gray: exact"):
+    if shares_white or sums == [2**shift] * 3:
         assert gray.startswith("Gray: exact") and f"adds up to {2**shift}," in gray
         assert all(output(at, [level] * 3) == level for at in range(3) for level in levels)
     else:
+        assert gray.startswith("Gray: the whites differ")
         assert "add up to {}, {} and {}, where {} ".format(*sums, 2**shift) in gray
 
     def drift(channel, pixel):
@@ -149,6 +163,8 @@ def check(source, target, bits, input_bits):
         if isinstance(reason, str):
             assert (run.returncode, run.stdout) == (1, "")
             assert run.stderr.startswith(f"keepgray: {name}: ") and reason in run.stderr
+            if reason.startswith("white is"):
+                check_edge(run.stderr, source if name == "source" else target)
             return reason
 
     exact = [list(row) for row in zip(*[solve(lights(target), light) for light in lights(source)])]

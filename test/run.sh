@@ -30,5 +30,11 @@ diff bt2020-to-bt709.out out
 expect_exit 2 "$PROGRAM" bt709.txt missing --bits 12
 expect_text err 'no such file or folder'
 
+# A report that can't be written isn't a success.
+if [ -w /dev/full ]; then
+  expect_exit 3 sh -c '"$PROGRAM" bt2020.txt bt709.txt --bits 12 > /dev/full'
+  expect_text err 'the output is incomplete'
+fi
+
 expect_exit 0 "$PROGRAM" --help
 expect_text out usage
