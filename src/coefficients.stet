@@ -77,6 +77,7 @@ pub fn choose(exact: Matrix, bits: WordSize) -> Coefficients {
 
   var shift = shift_limit(exact, bits)
   loop {
+    // No shift that has been passed over fits.
     invariant every other: Coefficients {
       if is_rounding_of(other, exact) and fits_word(other, bits) and not is_zero(exact) {
         other.shift <= shift

@@ -72,9 +72,6 @@ pub fn Fraction.text(self) -> Text {
   common = @numerator.magnitude.gcd(@denominator.magnitude).to_integer()
   numerator = divide_exactly(@numerator.abs(), common)
   denominator = divide_exactly(@denominator, common)
-  prove common.value() > 0 and denominator.value() > 0 and numerator.value() >= 0
-  prove numerator.value() * @denominator.value()
-    == @numerator.magnitude.value() * denominator.value()
   @with_sign(with_slash(numerator, denominator))
 }
 
@@ -114,10 +111,7 @@ pub fn Fraction.size_rounded_up(self) -> Text {
   if @units(places, :down).compare(Integer.from_int(1000)) < 0 { places += 1 }
   prove @numerator.magnitude.value() * power(10, places) >= 1000 * @denominator.value()
 
-  units = @units(places, :up)
-  text = shortest(units, places)
-  proof rounding_up_is_close(self, units.value(), power(10, places), text)
-  text
+  shortest(@units(places, :up), places)
 }
 
 // The number without its sign, times 10^places.
@@ -165,7 +159,6 @@ fn with_slash(numerator: Integer, denominator: Integer) -> Text {
   claim numeral.is_unsigned(result, numerator.value(), denominator.value())
 
   if denominator.to_int() == 1 { return with_point(numerator, 0) }
-  proof slash_divides(numerator.value(), denominator.value())
   "{numerator.decimal()}/{denominator.decimal()}"
 }
 

@@ -66,6 +66,7 @@ pub proof fn sums_decide_gray(chosen: Coefficients, one: Integer) {
       prove weighted_sum(row, [one, one, one]) == vector.total(row) * one.value()
     }
 
+    // Some sum isn't 2^shift, so this gray changes.
     prove not leaves_gray_unchanged(chosen, one)
   }
 }

@@ -97,6 +97,7 @@ pub proof fn only_one_row_is_rounded(
   require is_rounded(row, numerators, denominator), is_rounded(other, numerators, denominator)
   claim every at in 0..3 { row[at].value() == other[at].value() }
 
+  // Another row would differ by whole steps, which would put its sum or a gap out of range.
   whole_steps(total(row), total(other), denominator.value())
   whole_steps(row[0].value(), other[0].value(), denominator.value())
   whole_steps(row[1].value(), other[1].value(), denominator.value())

@@ -16,13 +16,11 @@ proof fn shift_moves_by_half(exact: Matrix, chosen: Coefficients, channel: Axis,
   denominator = exact.denominator.value()
   rounded_by = output(chosen, channel, input) * one - weighted_sum(chosen.rows[channel], input)
   prove -(one / 2) <= rounded_by <= one / 2
-  mul_monotonic(rounded_by, one / 2, denominator)
   mul_monotonic(-(one / 2), rounded_by, denominator)
   error = output(chosen, channel, input) * denominator - weighted_sum(exact.rows[channel], input)
 
   // The error is what the shift rounds off, plus what the coefficients cause.
   prove error * one == rounded_by * denominator + drift(exact, chosen, channel, input)
-  prove output_error(exact, chosen, channel, input) * one == max(error * one, -error * one)
 }
 
 proof fn shift_adds_half(
@@ -38,8 +36,6 @@ proof fn shift_adds_half(
   claim is_within(bound, exact, chosen, channel, input)
 
   shift_moves_by_half(exact, chosen, channel, input)
-  error = output_error(exact, chosen, channel, input)
-  mul_monotonic(error * power(2, chosen.shift), bound.numerator.value(), exact.denominator.value())
 }
 
 proof fn shift_hides_half(
@@ -57,10 +53,8 @@ proof fn shift_hides_half(
 
   one = power(2, chosen.shift)
   denominator = exact.denominator.value()
-  error = output_error(exact, chosen, channel, input)
   shift_moves_by_half(exact, chosen, channel, input)
   mul_monotonic(2 * (one / 2), one, denominator)
-  mul_monotonic(bound.numerator.value(), (error + denominator) * one, denominator)
 }
 
 pub proof fn rounding_up_keeps_bound(
@@ -78,44 +72,4 @@ pub proof fn rounding_up_keeps_bound(
   }
 
   claim is_bound(figure, exact, chosen, input_bits)
-
-  if numeral.value_of(figure) is some(printed) {
-    prove every input: Vector {
-      every channel in 0..3 {
-        if is_valid(input, input_bits) {
-          output_error(exact, chosen, channel, input) * printed.denominator
-            <= printed.numerator * exact.denominator.value()
-        }
-      }
-    } by {
-      if is_valid(input, input_bits) {
-        error = numeral.Ratio {
-          numerator: output_error(exact, chosen, channel, input),
-          denominator: exact.denominator.value(),
-        }
-
-        middle = numeral.Ratio {
-          numerator: bound.numerator.value(),
-          denominator: bound.denominator.value(),
-        }
-
-        mul_monotonic(
-          bound.numerator.value(),
-          bound.numerator.magnitude.value(),
-          printed.denominator,
-        )
-        order_is_transitive(error, middle, printed)
-      }
-    }
-  }
-}
-
-proof fn order_is_transitive(a: numeral.Ratio, b: numeral.Ratio, c: numeral.Ratio) {
-  require a.denominator > 0, b.denominator > 0, c.denominator > 0
-  require a.numerator * b.denominator <= b.numerator * a.denominator
-  require b.numerator * c.denominator <= c.numerator * b.denominator
-  claim a.numerator * c.denominator <= c.numerator * a.denominator
-
-  mul_monotonic(a.numerator * b.denominator, b.numerator * a.denominator, c.denominator)
-  mul_monotonic(b.numerator * c.denominator, c.numerator * b.denominator, a.denominator)
 }

@@ -20,16 +20,6 @@ spec fn is_near(whole: Int, numerator: Int, denominator: Int, shift: Int) -> Boo
   -denominator < whole * denominator - numerator * power(2, shift) < denominator
 }
 
-proof fn entry_is_near(chosen: Coefficients, exact: Matrix, at: vector.Axis, column: vector.Axis) {
-  require is_rounding_of(chosen, exact)
-  claim is_near(
-    chosen.rows[at][column].value(),
-    exact.rows[at][column].value(),
-    exact.denominator.value(),
-    chosen.shift,
-  )
-}
-
 proof fn every_entry_limits_shift(chosen: Coefficients, exact: Matrix, bits: Int) {
   require is_rounding_of(chosen, exact), fits_word(chosen, bits)
   claim every at in 0..3 {
@@ -39,7 +29,6 @@ proof fn every_entry_limits_shift(chosen: Coefficients, exact: Matrix, bits: Int
         or chosen.shift + big.bit_size(size) <= bits + big.bit_size(exact.denominator.value())
     }
   } by {
-    entry_is_near(chosen, exact, at, column)
     entry_limits_shift(
       chosen.rows[at][column].value(),
       exact.rows[at][column].value(),
@@ -66,13 +55,9 @@ proof fn entry_limits_shift(whole: Int, numerator: Int, denominator: Int, shift:
     below = big.bit_size(denominator)
     big.bit_size_lower_bound(size)
     big.bit_size_upper_bound(denominator)
-    mul_monotonic(max(whole, -whole) + 1, power(2, bits), denominator)
     prove size * power(2, shift) < power(2, bits) * denominator
-    mul_monotonic(power(2, above), size, power(2, shift))
-    mul_monotonic(denominator, power(2, below), power(2, bits))
     big.exponents_add(2, above, shift)
     big.exponents_add(2, bits, below)
-    prove power(2, above + shift) < power(2, bits + below)
     if bits + below <= above + shift { big.power_of_two_is_monotonic(bits + below, above + shift) }
   }
 }
@@ -96,8 +81,6 @@ proof fn no_shift_takes_less_room(
     prove every at in 0..3 {
       every column in 0..3 { fits(unshifted.rows[at][column].value(), bits) }
     } by {
-      entry_is_near(unshifted, exact, at, column)
-      entry_is_near(other, exact, at, column)
       entry_fits_unshifted(
         unshifted.rows[at][column].value(),
         other.rows[at][column].value(),
@@ -122,12 +105,4 @@ proof fn entry_fits_unshifted(
   require denominator > 0, shift >= 1, bits >= 2, fits(shifted, bits)
   require is_near(whole, numerator, denominator, 0), is_near(shifted, numerator, denominator, shift)
   claim fits(whole, bits)
-
-  limit = power(2, bits - 1)
-  prove limit >= 2 and power(2, shift) >= 2
-  mul_monotonic(2, power(2, shift), max(numerator, -numerator))
-  mul_monotonic(2, limit, denominator)
-  mul_monotonic(shifted, limit - 1, denominator)
-  mul_monotonic(-limit, shifted, denominator)
-  prove -limit * denominator <= numerator <= (limit - 1) * denominator
 }
