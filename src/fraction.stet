@@ -134,13 +134,18 @@ fn shortest(units: Integer, places: Size) -> Text {
     and printed.denominator > 0
     and printed.numerator * power(10, places) == units.value() * printed.denominator
 
-  if places == 0 { return with_point(units, 0) }
-  tens = units.div_rem_floor(Integer.from_int(10)) else panic("10 isn't 0")
-  if tens.remainder.is_zero() {
-    shortest(tens.quotient, places - 1)
-  } else {
-    with_point(units, places)
+  var kept = units, kept_places = places
+  while kept_places > 0 {
+    invariant kept.value() >= 0
+    invariant kept.value() * power(10, places) == units.value() * power(10, kept_places)
+
+    tens = kept.div_rem_floor(Integer.from_int(10)) else panic("10 isn't 0")
+    if not tens.remainder.is_zero() { break }
+    kept = tens.quotient
+    kept_places -= 1
   }
+
+  with_point(kept, kept_places)
 }
 
 fn Fraction.with_sign(self, size: Str) -> Text {
