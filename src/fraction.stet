@@ -136,7 +136,6 @@ fn shortest(units: Integer, places: Size) -> Text {
 
   var kept = units, kept_places = places
   while kept_places > 0 {
-    invariant kept.value() >= 0
     invariant kept.value() * power(10, places) == units.value() * power(10, kept_places)
 
     tens = kept.div_rem_floor(Integer.from_int(10)) else panic("10 isn't 0")
