@@ -11,6 +11,8 @@
 - **How should the colors that can't be shown be listed?** There are endlessly many, so the report
   lists those among red, green, blue, yellow, cyan, magenta and white. Every other source color is
   a mix of these and black.
+- **Should a word's size have a limit?** SPEC.md gives none, so any size below 2^32 bits is taken.
+  A million bits take about a second, but billions take gigabytes, and may run out of memory.
 
 ## Rules that must always hold
 1. The exact matrix makes the target give off the same light as the source, with no rounding.
@@ -20,6 +22,8 @@
 5. No valid input is further off than the stated worst error.
 6. Primaries on one line, or a white outside their triangle, are refused with the reason.
 7. A color that's listed really can't be shown, and if none is listed, every source color can be.
+8. The report says "Gray: exact" only if every gray comes out unchanged.
+9. A number in a panel's file is read with exactly the value that it's written with.
 
 ## Other rules
 - All nine coefficients share one shift, which is the largest at which they all fit. It's never

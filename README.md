@@ -66,29 +66,70 @@ can't be read or understood, and 3 if the output couldn't be written.
 
 ## What's proved
 
-These hold for all measurements and word sizes, from the parsed numbers up to the printing.
+These hold for all measurements and word sizes.
 
+**Reading**
+- A number gets exactly the value that it's written with. Every decimal and fraction is accepted as
+  a number, and nothing else is.
+- Each color gets the x and y from a line that names it.
 - A panel is refused exactly when its primaries lie on one line, its white isn't strictly inside
   their triangle, or its white's y isn't above 0. The reason that's chosen is true.
+
+**The matrices**
 - Under the exact matrix, the target gives off the same light as the source.
-- When two panels share a white, every gray comes out exactly as it went in, on all three outputs.
 - Every coefficient fits the word, and is less than one step from its exact value. Each row has the
-  nearest sum to the exact one, and no other row with that sum is closer.
-- No product or partial sum of a valid input overflows the stated accumulator, in any order.
-- No output for a valid input is further from the exact one than the error that's stated as
-  "at most".
-- A color is listed exactly when the exact matrix takes it outside the target's range. If none is
-  listed, the target can show every source color.
+  nearest sum to the exact one, no other row with that sum is closer, and ties go to the left.
+- The shift is the largest at which the rounded rows fit. A word is refused only if no shift fits,
+  and the size that's offered then is the smallest that would do.
+- When two panels share a white, every gray comes out exactly as it went in, on all three outputs.
+
+**The report**
+- Its part on gray begins "Gray: exact" just when every gray comes out unchanged, and so always for
+  a shared white.
+- No output for a valid input is further from the exact one than the figure that follows "at most".
+- The channel and input that are found are the worst before the shift, and that error is exact. The
+  bound adds half a code to it, or nothing at a shift of 0, so it's within one code of that input's
+  real error.
+- No product or partial sum of a valid input overflows the number of bits that follows
+  "Accumulator:", in any order. The range that's found is reached at both ends, and the size that's
+  found is the smallest that holds it.
+- A color is found to be missing exactly when the exact matrix takes it outside the target's range,
+  and each channel's side and amount are exact. The report says "none" just when no color is
+  missing, and the target can then show every source color.
+- A figure that's rounded up is never below its value, nor over 0.1% above it. An entry to six
+  places is the nearest such decimal.
+
+**Running**
+- Each step from a file's bytes to the report's text comes to an end.
+- No index, sum or conversion in the program's own code can fail. That leaves out the libraries,
+  running out of memory or stack, and the five checks below.
+
+### Where the proofs stop
+
+The claims take a television to compute `(row's sum + half) >> shift`, as src/pixel.stet says, and
+a written number to mean what src/numeral.stet says. They rely on the claims of Stet's `big` and
+std. They cover each step, but not how the command joins the steps up.
+
+## What's checked as it runs
+
+- An exact entry is printed with its true value. Reducing it uses a greatest common divisor that
+  isn't proved, so every call checks that it leaves no remainder.
+- Four divisions check that their divisor isn't 0.
+
+Either would stop the command with a panic, before it prints anything.
 
 ## What's only tested
 
-- Reading the files and printing the report, which includes reducing fractions, rounding decimals,
-  naming an edge and the percentages.
-- That the shift is the largest that fits, and that a word is refused only if no shift fits.
-- That the accumulator is no larger than it has to be, and that the input that's named is the worst
-  before the shift.
-- That the command always finishes, without a panic.
+- That the command gives each step the right panel and sizes, prints every part of the report, and
+  exits with the right code.
+- Splitting a file into lines, that a good file is accepted, and which mistake is reported in a bad
+  one.
+- The report's other words and its layout: each entry's place in its table, the formula for `out`,
+  the lines under the headings, the list of colors with its percentages, and the words of a refusal,
+  such as an edge's name.
+- Which channels are on in each named color, that fractions are in lowest terms, and that a figure
+  has just four digits.
 
 The tests use the matrices in ITU-R BT.2087, BT.2407 and CSS Color 4, and brute force over small
 inputs. test/model.py checks the printed report for 1,000 random pairs of panels against a separate
-model in Python.
+model in Python. test/large.sh runs words of a million bits, and coordinates of 3,000 digits.
