@@ -65,6 +65,13 @@ test "a word size that won't do is refused" with scenarios {
   })
 }
 
+test "a negative size isn't told that 0 would do" with scenarios {
+  with_tool(() => {
+    expect run_command("2020 709 --bits -1")
+      == failure(2, "--bits must be from 1 to 4294967295 (see --help)")
+  })
+}
+
 test "either panel is refused, with its name and the reason" with scenarios {
   arguments = each("bad 709 --bits 12", "709 bad --bits 12")
   with_tool(() => {
