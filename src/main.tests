@@ -72,6 +72,21 @@ test "a negative size isn't told that 0 would do" with scenarios {
   })
 }
 
+test "a size is taken just if it's in the range that a refusal names" (drawn: Int) with scenarios {
+  option = each("--bits", "--input-bits")
+  size = each(drawn, 0, 1, 4294967295, 4294967296)
+  message = if 1 <= size <= 4294967295 {
+    "gone: no such file or folder"
+  } else {
+    "{option} must be from 1 to 4294967295 (see --help)"
+  }
+
+  // With no files, a size that's taken isn't worked on, however large it is.
+  scenarios.run(main, autostart: false, () => {
+    expect run_command("gone gone --bits 12 {option} {size}") == failure(2, message)
+  })
+}
+
 test "either panel is refused, with its name and the reason" with scenarios {
   arguments = each("bad 709 --bits 12", "709 bad --bits 12")
   with_tool(() => {
