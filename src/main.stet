@@ -9,17 +9,16 @@ import ./conversion
 import ./panel { Panel }
 import ./panel_file
 import ./report
+import ./word { WordSize }
 
 // Derives the matrix from the SOURCE panel to the TARGET panel, and integers that keep gray.
 // Each file has lines for red, green, blue and white, such as: red 0.640 0.330
 data Options {
   source: cli.File,
   target: cli.File,
-  bits: Bits,         // the size of a coefficient's word, sign included
-  input_bits: Bits?,  // the size of an unsigned input (default: the same as --bits)
+  bits: WordSize,         // the size of a coefficient's word, sign included
+  input_bits: WordSize?,  // the size of an unsigned input (default: the same as --bits)
 }
-
-type Bits = u32 where it >= 1, "has to be 1 or more"
 
 Options is cli.Cli {
   source as "SOURCE", target as "TARGET", bits as "--bits N", input_bits as "--input-bits N"

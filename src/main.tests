@@ -68,7 +68,7 @@ test "a word size that won't do is refused" with scenarios {
 test "a negative size isn't told that 0 would do" with scenarios {
   with_tool(() => {
     expect run_command("2020 709 --bits -1")
-      == failure(2, "--bits must be from 1 to 4294967295 (see --help)")
+      == failure(2, "--bits must be 1 to 4294967295 (see --help)")
   })
 }
 
@@ -78,7 +78,7 @@ test "a size is taken just if it's in the range that a refusal names" (drawn: In
   message = if 1 <= size <= 4294967295 {
     "gone: no such file or folder"
   } else {
-    "{option} must be from 1 to 4294967295 (see --help)"
+    "{option} must be 1 to 4294967295 (see --help)"
   }
 
   // With no files, a size that's taken isn't worked on, however large it is.

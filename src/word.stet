@@ -2,7 +2,7 @@
 import big { Integer, power }
 import ./vector { is_negative }
 
-// A coefficient's word has one of the sizes that the command accepts.
+// The sizes that the command accepts, for a coefficient or an input.
 pub type WordSize = Int where 1 <= it < 1 << 32
 
 // Whether a two's complement word with this many bits can hold the number.
