@@ -54,7 +54,7 @@ def lights(points):
 
 
 def fits(number, bits):
-    return -(2 ** (bits - 1)) <= number < 2 ** (bits - 1)
+    return bits >= 1 and -(2 ** (bits - 1)) <= number < 2 ** (bits - 1)
 
 
 def best_row(exact, shift):
@@ -194,6 +194,11 @@ def coarse_panel():
 
 
 def main():
+    # Every coefficient is 0 here, so the accumulator is the smallest word that there is.
+    source = [["1", "2/3"], ["1", "4/3"], ["0", "1/3"], ["2/3", "7/9"]]
+    target = [["-1/3", "0"], ["1", "-1/3"], ["2/3", "4/3"], ["2/3", "1/15"]]
+    assert check(source, target, 1, 2) == "different whites"
+
     random.seed(1)
     kinds = Counter()
     for _ in range(1000):
