@@ -91,8 +91,8 @@ These hold for all measurements and word sizes.
   bound adds half a code to it, or nothing at a shift of 0, so it's within one code of that input's
   real error.
 - No product or partial sum of a valid input overflows the number of bits that follows
-  "Accumulator:", in any order. The range that's found is reached at both ends, and the size that's
-  found is the smallest that holds it.
+  "Accumulator:", in any order, and with one bit fewer some sum would. The range that's found is
+  reached at both ends.
 - A color is found to be missing exactly when the exact matrix takes it outside the target's range,
   and each channel's side and amount are exact. The report says "none" just when no color is
   missing, and the target can then show every source color.

@@ -106,6 +106,7 @@ fn accumulator_section(chosen: Coefficients, input_bits: Size) -> Text {
   claim any bits: Size {
     result.starts_with("Accumulator: {bits} bits, signed\n")
       and accumulator.is_wide_enough(bits, chosen, input_bits)
+      and not accumulator.is_wide_enough(bits - 1, chosen, input_bits)
   }
 
   needed = accumulator.needed(chosen, input_bits)
