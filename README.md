@@ -88,8 +88,8 @@ These hold for all measurements and word sizes.
   a shared white.
 - No output for a valid input is further from the exact one than the figure that follows "at most".
 - The channel and input that are found are the worst before the shift, and that error is exact. The
-  bound adds half a code to it, or nothing at a shift of 0, so it's within one code of that input's
-  real error.
+  "at most" figure is that error plus half a code, or plus nothing at a shift of 0, rounded up by no
+  more than 0.1%. Apart from that rounding, it's within one code of that input's real error.
 - No product or partial sum of a valid input overflows the number of bits that follows
   "Accumulator:", in any order, and with one bit fewer some sum would. The range that's found is
   reached at both ends.

@@ -86,6 +86,7 @@ fn error_section(exact: Matrix, chosen: Coefficients, input_bits: Size) -> Text 
   claim any figure: Text {
     result.starts_with("Worst error: at most {figure} output codes\n")
       and accuracy.is_bound(figure, exact, chosen, input_bits)
+      and accuracy.worst_error(exact, chosen, input_bits).after_shift.is_rounded_up_to(figure)
   }
 
   worst = accuracy.worst_error(exact, chosen, input_bits)
