@@ -11,8 +11,16 @@
 - **How should the colors that can't be shown be listed?** There are endlessly many, so the report
   lists those among red, green, blue, yellow, cyan, magenta and white. Every other source color is
   a mix of these and black.
-- **Should a word's size have a limit?** SPEC.md gives none, so any size below 2^32 bits is taken.
-  A million bits take about a second, but billions take gigabytes, and may run out of memory.
+- **Should the worst error be one that some input really has?** It's a bound, which always allows
+  half a code for the shift's rounding. So a panel converted to itself gets "at most 0.5", though no
+  output is off at all. Finding the true worst would take a search over the inputs.
+- **Should coordinates far outside 0 to 1 be refused?** They aren't, so a file in percent, or in
+  HDR10's units of 0.00002, is taken as it stands. If both files use the same units, the matrix is
+  right. If they don't, it's wrong, and the only sign is that the whites differ widely.
+- **Should a word or a file have a limit on its size?** SPEC.md gives none, so any word below 2^32
+  bits is taken, and a file is read whole. A million bits take a second and 16 million take 40, and
+  the largest word takes over 7 GB. Coordinates of 30,000 digits take about 35 seconds. An endless
+  file, such as /dev/zero, is read until memory runs out.
 
 ## Rules that must always hold
 1. The exact matrix makes the target give off the same light as the source, with no rounding.

@@ -61,8 +61,9 @@ Give the CIE 1931 x and y of each color, in any order. A number is a decimal or 
     blue  0.150  0.060
     white 0.3127 0.3290
 
-The exit code is 1 if a panel or the word size is refused, 2 for a bad command line or a file that
-can't be read or understood, and 3 if the output couldn't be written.
+The exit code is 1 if a panel is refused or the word is too small for the coefficients, 2 for a bad
+command line or a file that can't be read or understood, and 3 if the report couldn't be written.
+A pipe that's closed early ends the command quietly, with 141.
 
 ## What's proved
 
