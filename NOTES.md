@@ -1,19 +1,6 @@
 # Notes
 
 ## Open questions
-- **When the whites differ, should the source's white become the target's?** SPEC.md promises equal
-  outputs only for a shared white, so it doesn't. Every color keeps its coordinates, both whites
-  count as equally bright, and gray keeps the source's tint. There's no chromatic adaptation.
-- **Which word has the "word size"?** It's taken to be a coefficient's, sign included. Inputs have
-  the same size unless the user gives another.
-- **Is a white on an edge of its triangle outside it?** It's refused, since a primary would have to
-  be dark in full white, and no matrix could convert to that panel.
-- **How should the colors that can't be shown be listed?** There are endlessly many, so the report
-  lists those among red, green, blue, yellow, cyan, magenta and white. Every other source color is
-  a mix of these and black.
-- **Should the worst error be one that some input really has?** It's a bound, which always allows
-  half a code for the shift's rounding. So a panel converted to itself gets "at most 0.5", though no
-  output is off at all. Finding the true worst would take a search over the inputs.
 - **Should coordinates far outside 0 to 1 be refused?** They aren't, so a file in percent, or in
   HDR10's units of 0.00002, is taken as it stands. If both files use the same units, the matrix is
   right. If they don't, it's wrong, and the only sign is that the whites differ widely.
@@ -34,6 +21,14 @@
 9. A number in a panel's file is read with exactly the value that it's written with.
 
 ## Other rules
+- When the whites differ, every color keeps its coordinates. Both whites count as equally bright,
+  and gray keeps the source's tint. There's no chromatic adaptation.
+- The word size is a coefficient's, sign included.
+- A white on an edge of its triangle is refused.
+- The list of colors that can't be shown is drawn from the seven corners: red, green, blue, yellow,
+  cyan, magenta and white. Every other source color is a mix of these and black.
+- The worst error is a bound, which allows half a code for the rounding of any shift. So "at most
+  0.5" may stand for a panel converted to itself, though no output is off at all.
 - All nine coefficients share one shift, which is the largest at which they all fit. It's never
   negative, so a word that can't hold them at a shift of 0 is refused, with the size that would do.
 - A row's sum is the nearest whole number to the exact sum, and the larger in a tie. The numbers
