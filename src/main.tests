@@ -138,6 +138,24 @@ test "each mistake in a file has its own message" with scenarios {
   })
 }
 
+test "coordinates in the wrong units, or with a slipped point, are refused" with scenarios {
+  (contents, line, axis) = each(
+    ("red 34000 16000\ngreen 13250 34500\nblue 7500 3000\nwhite 15635 16450\n", 1, "x"),
+    ("red 64 33\ngreen 30 60\nblue 15 6\nwhite 31.27 32.90\n", 1, "x"),
+    ("red 6.40 0.33\ngreen 0.3 0.6\nblue 0.15 0.06\nwhite 0.3127 0.3290\n", 1, "x"),
+    ("# a slip\nwhite 0.3127 0.3290\nred 6.40 0.33\ngreen 0.30 60\nblue 0.15 0.06\n", 3, "x"),
+    ("red 2 0.3\ngreen 0.3 2\nblue -2 -2.00000000000000000001\nwhite 0.3127 0.3290\n", 3, "y"),
+  )
+
+  message = "units: line {line}: {axis} has to be from -2 to 2 "
+    + "(for other units, write a fraction such as 32000/50000)"
+  with_tool(() => {
+    write_file("units", contents)
+    expect run_command("{each("units 709", "709 units", "units units")} --bits 12")
+      == failure(2, message)
+  })
+}
+
 test "a reader that goes away ends the tool with 141" with scenarios {
   with_tool(() => {
     process = start_command("709 2020 --bits 12")
