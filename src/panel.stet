@@ -7,8 +7,11 @@ import ./vector { Axis, Vector, is_negative, volume }
 
 pub const channel_names: [Str; 3] = ["red", "green", "blue"]
 
+// From -2 to 2, which leaves room for imaginary primaries but not for other units.
+pub type Coordinate = Fraction where it.numerator.abs().compare(it.denominator.mul_int(2)) <= 0
+
 // A pair of CIE 1931 coordinates.
-pub data Point { x: Fraction, y: Fraction }
+pub data Point { x: Coordinate, y: Coordinate }
 
 // The primaries are red, green and blue, in that order.
 pub data Measurements { primaries: [Point; 3], white: Point }
