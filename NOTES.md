@@ -1,9 +1,6 @@
 # Notes
 
 ## Open questions
-- **Should coordinates far outside 0 to 1 be refused?** They aren't, so a file in percent, or in
-  HDR10's units of 0.00002, is taken as it stands. If both files use the same units, the matrix is
-  right. If they don't, it's wrong, and the only sign is that the whites differ widely.
 - **Should a word or a file have a limit on its size?** SPEC.md gives none, so any word below 2^32
   bits is taken, and a file is read whole. A million bits take a second and 16 million take 40, and
   the largest word takes over 7 GB. Coordinates of 30,000 digits take about 35 seconds. An endless
@@ -19,6 +16,7 @@
 7. A color that's listed really can't be shown, and if none is listed, every source color can be.
 8. The report says "Gray: exact" only if every gray comes out unchanged.
 9. A number in a panel's file is read with exactly the value that it's written with.
+10. No report is ever made from a coordinate outside -2 to 2.
 
 ## Other rules
 - When the whites differ, every color keeps its coordinates. Both whites count as equally bright,
@@ -37,8 +35,9 @@
   added before the shift.
 - Errors and percentages are rounded up to four significant digits, so that none is understated or
   shown as 0. One with more digits before its point is rounded up to a whole number.
-- Coordinates may lie outside 0 to 1, as imaginary primaries do. Only the white's y has to be
-  above 0.
+- Of the coordinates, only the white's y has to be above 0.
+- A file's first mistake is the one reported, and its triangle is judged only if it has none. On
+  one line, the order is the number of words, the color, x and then y.
 - A panel's file has each of the four colors exactly once, in upper or lower case. A number has no
   exponent and no decimal comma.
 - If both panels are at fault, only the source is reported. A refusal prints no part of the report.

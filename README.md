@@ -61,6 +61,11 @@ Give the CIE 1931 x and y of each color, in any order. A number is a decimal or 
     blue  0.150  0.060
     white 0.3127 0.3290
 
+Every x and y has to be from -2 to 2, ends included, which leaves room for imaginary primaries.
+Write other units as fractions: HDR10's `red 34000 16000` is `red 34000/50000 16000/50000`. A slip
+that stays inside the range, such as 0.064 for 0.64, can't be told from a measurement, so check
+your numbers.
+
 The exit code is 1 if a panel is refused or the word is too small for the coefficients, 2 for a bad
 command line or a file that can't be read or understood, and 3 if the report couldn't be written.
 A pipe that's closed early ends the command quietly, with 141.
@@ -73,6 +78,8 @@ These hold for all measurements and word sizes.
 - A number gets exactly the value that it's written with. Every decimal and fraction is accepted as
   a number, and nothing else is.
 - Each color gets the x and y from a line that names it.
+- No panel is made from a coordinate outside -2 to 2. Two numbers are accepted as an x and a y
+  exactly when both are in that range, and one that's found to be out of range really is.
 - A panel is refused exactly when its primaries lie on one line, its white isn't strictly inside
   their triangle, or its white's y isn't above 0. The reason that's chosen is true.
 
@@ -132,5 +139,5 @@ Either would stop the command with a panic, before it prints anything.
   has just four digits.
 
 The tests use the matrices in ITU-R BT.2087, BT.2407 and CSS Color 4, and brute force over small
-inputs. test/model.py checks the printed report for 1,000 random pairs of panels against a separate
+inputs. test/model.py checks the printed report for 1,500 random pairs of panels against a separate
 model in Python. test/large.sh runs words of a million bits, and coordinates of 3,000 digits.

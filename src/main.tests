@@ -5,6 +5,8 @@ const bt709: [u8] = embed "../panels/bt709.txt"
 const bt2020: [u8] = embed "../panels/bt2020.txt"
 const dci_p3: [u8] = embed "../panels/dci-p3.txt"
 const bt2020_to_bt709: [u8] = embed "../test/bt2020-to-bt709.out"
+const hdr10_to_bt709: [u8] = embed "../test/hdr10-to-bt709.out"
+const bt709_to_ends: [u8] = embed "../test/bt709-to-ends.out"
 
 fn with_tool(scene: fn()) {
   scenarios.run(main, autostart: false, () => {
@@ -153,6 +155,36 @@ test "coordinates in the wrong units, or with a slipped point, are refused" with
     write_file("units", contents)
     expect run_command("{each("units 709", "709 units", "units units")} --bits 12")
       == failure(2, message)
+  })
+}
+
+test "a triangle is judged after its own file's mistakes, and before the target's" with scenarios {
+  with_tool(() => {
+    write_file("flat", "red 0 0\ngreen 1 1\nblue 2 2\nwhite 0.3 0.3")
+    write_file("wide", "red 0 0\ngreen 1 1\nblue 2 2\nwhite 0.3 3")
+    expect run_command("wide flat --bits 12").stderr.starts_with("keepgray: wide: line 4: y has to")
+    expect run_command("flat wide --bits 12")
+      == failure(1, "flat: the primaries lie on one line, so they don't form a triangle")
+  })
+}
+
+test "HDR10's units are taken as fractions" with scenarios {
+  with_tool(() => {
+    write_file(
+      "hdr10",
+      "red 34000/50000 16000/50000\ngreen 13250/50000 34500/50000\n"
+        + "blue 7500/50000 3000/50000\nwhite 15635/50000 16450/50000\n",
+    )
+    expect run_command("hdr10 709 --bits 12 --input-bits 10")
+      == CommandResult { stdout: hdr10_to_bt709.utf8_lossy() }
+  })
+}
+
+test "primaries may lie at the ends of the range" with scenarios {
+  with_tool(() => {
+    write_file("ends", "red 2 0.3\ngreen 0.3 4/2\nblue -2.000 -2\nwhite 0.3127 0.3290\n")
+    expect run_command("709 ends --bits 10 --input-bits 8")
+      == CommandResult { stdout: bt709_to_ends.utf8_lossy() }
   })
 }
 

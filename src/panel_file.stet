@@ -1,12 +1,22 @@
 // Reads a panel's measurements from lines such as `red 0.640 0.330`.
 import ./fraction
 import ./numeral
-import ./panel { Measurements, Point }
+import ./panel { Coordinate, Measurements, Point }
 
 pub type Label = red | green | blue | white
 
 pub type Mistake = on_line(Int, LineMistake) | missing(Label)
-pub type LineMistake = wrong_shape | unknown_label | bad_x | bad_y | repeated(Label)
+
+pub type LineMistake =
+  | wrong_shape
+  | unknown_label
+  | bad_x
+  | bad_y
+  | x_out_of_range
+  | y_out_of_range
+  | repeated(Label)
+
+const range_rule = "has to be from -2 to 2 (for other units, write a fraction such as 32000/50000)"
 
 pub fn Mistake.reason(self) -> Text {
   match self {
@@ -21,6 +31,8 @@ fn LineMistake.reason(self) -> Text {
     :unknown_label => "the color has to be red, green, blue or white"
     :bad_x => "x has to be a decimal such as 0.640, or a fraction such as 1/3"
     :bad_y => "y has to be a decimal such as 0.330, or a fraction such as 1/3"
+    :x_out_of_range => "x {range_rule}"
+    :y_out_of_range => "y {range_rule}"
     :repeated(label) => "{label.name} is given twice"
   }
 }
@@ -78,9 +90,29 @@ fn read_line(edit points: Map<Label, Point>, line: Str) {
   [name, x_text, y_text] = content.words().list() else fail LineMistake.wrong_shape
   label = Label.from_name(name.lower_ascii()) else fail LineMistake.unknown_label
   if points.has(label) { fail LineMistake.repeated(label) }
-  x = fraction.parse(x_text) else fail LineMistake.bad_x
-  y = fraction.parse(y_text) else fail LineMistake.bad_y
-  points[label] = Point { x, y }
+  points[label] = read_point(x_text, y_text)
+}
+
+// Whether the text is a number whose exact value is from -2 to 2.
+spec fn is_coordinate(text: [u8]) -> Bool {
+  numeral.value_of(text) is some(ratio)
+    and -2 * ratio.denominator <= ratio.numerator <= 2 * ratio.denominator
+}
+
+spec fn is_out_of_range(text: [u8]) -> Bool {
+  numeral.value_of(text) is not none and not is_coordinate(text)
+}
+
+fn read_point(x_text: Str, y_text: Str) -> Point {
+  claim succeeds == (is_coordinate(x_text) and is_coordinate(y_text))
+  claim (fails :x_out_of_range) == is_out_of_range(x_text)
+  claim (fails :y_out_of_range) == (is_coordinate(x_text) and is_out_of_range(y_text))
+
+  x_value = fraction.parse(x_text) else fail LineMistake.bad_x
+  x = Coordinate.of(x_value) else fail LineMistake.x_out_of_range
+  y_value = fraction.parse(y_text) else fail LineMistake.bad_y
+  y = Coordinate.of(y_value) else fail LineMistake.y_out_of_range
+  Point { x, y }
 }
 
 fn point_for(points: Map<Label, Point>, label: Label) -> Point {

@@ -18,6 +18,26 @@ test "a mistake is reported with its line" {
   expect parse("{plain}green 0.30 0.60") fails :on_line(5, :repeated(:green))
 }
 
+test "both ends of the range are allowed, however they're written, and nothing past them is" {
+  sign = each("", "+", "-")
+  end = sign + each("2", "2.000", "4/2", "100000/50000", "1.99999999999999999999")
+  past = sign + each("3", "2.00000000000000000001", "100001/50000")
+  expect parse(plain.replace("0.64 0.33", "{end} {end}")) succeeds
+  expect parse("white {past} {end}") fails :on_line(1, :x_out_of_range)
+  expect parse("white {end} {past}") fails :on_line(1, :y_out_of_range)
+}
+
+test "the first mistake is the one that's reported, with x before y" {
+  expect parse("red 64 33") fails :on_line(1, :x_out_of_range)
+  expect parse("red 64 0,33") fails :on_line(1, :x_out_of_range)
+  expect parse("red 0,64 33") fails :on_line(1, :bad_x)
+  expect parse("red 0.64 33\ngreen 30 0.60") fails :on_line(1, :y_out_of_range)
+  expect parse("red 0.64 33\ncyan") fails :on_line(1, :y_out_of_range)
+  expect parse("cyan\nred 0.64 33") fails :on_line(1, :wrong_shape)
+  expect parse("cyan 20 30") fails :on_line(1, :unknown_label)
+  expect parse("{plain}red 64 33") fails :on_line(5, :repeated(:red))
+}
+
 test "all four colors are needed" {
   label = each(Label.all)
   expect parse(plain.replace(label.name, "#")) fails :missing(found) and found == label

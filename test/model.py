@@ -53,6 +53,15 @@ def lights(points):
     return [[part * share / white[1] for part in p] for p, share in zip(primaries, shares)]
 
 
+def first_out_of_range(points):
+    """The line and the letter of the first coordinate that isn't from -2 to 2, or None."""
+    for line, point in enumerate(points, 1):
+        for letter, number in zip("xy", point):
+            if not -2 <= Fraction(number) <= 2:
+                return f"line {line}: {letter}"
+    return None
+
+
 def fits(number, bits):
     return bits >= 1 and -(2 ** (bits - 1)) <= number < 2 ** (bits - 1)
 
@@ -159,12 +168,21 @@ def check(source, target, bits, input_bits):
         [os.environ["PROGRAM"], "source", "target", *options], capture_output=True, text=True
     )
 
-    for name, reason in [("source", lights(source)), ("target", lights(target))]:
+    for name, points in [("source", source), ("target", target)]:
+        if place := first_out_of_range(points):
+            assert (run.returncode, run.stdout) == (2, "")
+            assert run.stderr == (
+                f"keepgray: {name}: {place} has to be from -2 to 2"
+                " (for other units, write a fraction such as 32000/50000)\n"
+            )
+            return "out of range"
+
+        reason = lights(points)
         if isinstance(reason, str):
             assert (run.returncode, run.stdout) == (1, "")
             assert run.stderr.startswith(f"keepgray: {name}: ") and reason in run.stderr
             if reason.startswith("white is"):
-                check_edge(run.stderr, source if name == "source" else target)
+                check_edge(run.stderr, points)
             return reason
 
     exact = [list(row) for row in zip(*[solve(lights(target), light) for light in lights(source)])]
@@ -193,6 +211,15 @@ def coarse_panel():
     return primaries + [white]
 
 
+def stretched_panel():
+    """A television with some coordinates moved to an end of the range, near it, or far past it."""
+    points = measured_panel()
+    for _ in range(random.randint(1, 2)):
+        size = 2 + random.choice([0, 0, Fraction(-1, 10**20), Fraction(1, 10**20), 62])
+        random.choice(points)[random.randrange(2)] = random.choice([size, -size])
+    return points
+
+
 def main():
     # Every coefficient is 0 here, so the accumulator is the smallest word that there is.
     source = [["1", "2/3"], ["1", "4/3"], ["0", "1/3"], ["2/3", "7/9"]]
@@ -201,8 +228,9 @@ def main():
 
     random.seed(1)
     kinds = Counter()
-    for _ in range(1000):
-        source, target = [random.choice([measured_panel, coarse_panel])() for _ in range(2)]
+    for _ in range(1500):
+        makers = random.choices([measured_panel, coarse_panel, stretched_panel], [2, 2, 1], k=2)
+        source, target = [make() for make in makers]
         if random.random() < 0.5:
             target[3] = source[3]
         case = source, target, random.choice([1, 2, 3, 4, 8, 12, 16, 70]), random.choice([1, 10, 65])
@@ -211,7 +239,7 @@ def main():
         except AssertionError:
             print("failed on", case)
             raise
-    assert len(kinds) == 7, f"some kind of case never came up: {kinds}"
+    assert len(kinds) == 8, f"some kind of case never came up: {kinds}"
 
 
 main()
