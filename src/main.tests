@@ -74,6 +74,15 @@ test "a negative size isn't told that 0 would do" with scenarios {
   })
 }
 
+test "a word that's larger than 4096 bits is refused" with scenarios {
+  option = each("--bits", "--input-bits")
+  size = each("4097", "4294967295", "99999999999999999999")
+  with_tool(() => {
+    expect run_command("709 2020 --bits 12 {option} {size}")
+      == failure(2, "{option} must be 1 to 4096 (see --help)")
+  })
+}
+
 test "a size is taken just if it's in the range that a refusal names" (drawn: Int) with scenarios {
   option = each("--bits", "--input-bits")
   size = each(drawn, 0, 1, 4294967295, 4294967296)
