@@ -83,18 +83,30 @@ test "a word that's larger than 4096 bits is refused" with scenarios {
   })
 }
 
-test "a size is taken just if it's in the range that a refusal names" (drawn: Int) with scenarios {
+test "a size is taken just if it's in the range that a refusal names" (drawn: i128) with scenarios {
   option = each("--bits", "--input-bits")
-  size = each(drawn, 0, 1, 4294967295, 4294967296)
-  message = if 1 <= size <= 4294967295 {
+  size = each(drawn, 0, 1, 4096, 4097, 4294967295, 4294967296, 1 << 63, -(1 << 64))
+  message = if 1 <= size <= 4096 {
     "gone: no such file or folder"
   } else {
-    "{option} must be 1 to 4294967295 (see --help)"
+    "{option} must be 1 to 4096 (see --help)"
   }
 
   // With no files, a size that's taken isn't worked on, however large it is.
   scenarios.run(main, autostart: false, () => {
     expect run_command("gone gone --bits 12 {option} {size}") == failure(2, message)
+  })
+}
+
+test "any size that's taken gets a whole report" (bits: WordSize, input_bits: WordSize)
+    with scenarios {
+  with_tool(() => {
+    run = run_command("709 2020 --bits {bits} --input-bits {input_bits}")
+    if bits == 1 {
+      expect run == failure(1, "the coefficients need at least 2 bits, and --bits is 1")
+    } else {
+      expect run.exit_code == 0 and run.stdout.ends_with("that the target can't show: none\n")
+    }
   })
 }
 
