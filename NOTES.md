@@ -1,10 +1,8 @@
 # Notes
 
 ## Open questions
-- **Should a word or a file have a limit on its size?** SPEC.md gives none, so any word below 2^32
-  bits is taken, and a file is read whole. A million bits take a second and 16 million take 40, and
-  the largest word takes over 7 GB. Coordinates of 30,000 digits take about 35 seconds. An endless
-  file, such as /dev/zero, is read until memory runs out.
+- **Should a file have a limit on its size?** It's read whole, so an endless one, such as
+  /dev/zero, is read until memory runs out.
 
 ## Rules that must always hold
 1. The exact matrix makes the target give off the same light as the source, with no rounding.
@@ -28,7 +26,8 @@
 - The worst error is a bound, which allows half a code for the rounding of any shift. So "at most
   0.5" may stand for a panel converted to itself, though no output is off at all.
 - All nine coefficients share one shift, which is the largest at which they all fit. It's never
-  negative, so a word that can't hold them at a shift of 0 is refused, with the size that would do.
+  negative, so a word that can't hold them at a shift of 0 is refused, with the size that would do,
+  even if that's above 4096.
 - A row's sum is the nearest whole number to the exact sum, and the larger in a tie. The numbers
   that would lose the most by rounding down are rounded up, and the leftmost first in a tie.
 - The accumulator is always signed, even if no sum is negative, and has room for the half that's

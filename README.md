@@ -8,7 +8,7 @@ picks integer coefficients that leave gray untinted.
 
 The first file is the source panel, and the second is the target. `--bits` is the size of a
 coefficient, sign included. `--input-bits` is the size of an unsigned input, and is the same as
-`--bits` if you leave it out. That example prints:
+`--bits` if you leave it out. Both can be from 1 to 4096. That example prints:
 
     Exact matrix, for linear light
                                   red in                 green in                  blue in
@@ -140,4 +140,4 @@ Either would stop the command with a panic, before it prints anything.
 
 The tests use the matrices in ITU-R BT.2087, BT.2407 and CSS Color 4, and brute force over small
 inputs. test/model.py checks the printed report for 1,500 random pairs of panels against a separate
-model in Python. test/large.sh runs words of a million bits, and coordinates of 3,000 digits.
+model in Python. test/large.sh runs words of 4096 bits, and coordinates of 3,000 digits.

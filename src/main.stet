@@ -58,8 +58,17 @@ fn report_error(exit_code: u8, message: Str) -> u8 {
   io.report(exit_code, "keepgray: {system.unquoted_line(message)}")
 }
 
+// cli leaves the range out of its message for a size that doesn't even fit in an Int.
+fn with_size_range(take error: cli.Error) -> cli.Error {
+  if error.reason is :invalid and "{error.name}" is "--bits" | "--input-bits" {
+    return cli.invalid("keepgray", "{error.name} must be 1 to {word.max_bits}")
+  }
+
+  error
+}
+
 fn main() -> u8 {
-  options = cli.read<Options>("keepgray") catch e { return cli.report(e) }
+  options = cli.read<Options>("keepgray") catch e { return cli.report(with_size_range(e)) }
   run(options) catch failure {
     return match failure {
       :refused(message) => report_error(1, message)

@@ -7,6 +7,7 @@ const dci_p3: [u8] = embed "../panels/dci-p3.txt"
 const bt2020_to_bt709: [u8] = embed "../test/bt2020-to-bt709.out"
 const hdr10_to_bt709: [u8] = embed "../test/hdr10-to-bt709.out"
 const bt709_to_ends: [u8] = embed "../test/bt709-to-ends.out"
+const widest_inputs: [u8] = embed "../test/widest-inputs.out"
 
 fn with_tool(scene: fn()) {
   scenarios.run(main, autostart: false, () => {
@@ -69,8 +70,7 @@ test "a word size that won't do is refused" with scenarios {
 
 test "a negative size isn't told that 0 would do" with scenarios {
   with_tool(() => {
-    expect run_command("2020 709 --bits -1")
-      == failure(2, "--bits must be 1 to 4294967295 (see --help)")
+    expect run_command("2020 709 --bits -1") == failure(2, "--bits must be 1 to 4096 (see --help)")
   })
 }
 
@@ -107,6 +107,22 @@ test "any size that's taken gets a whole report" (bits: WordSize, input_bits: Wo
     } else {
       expect run.exit_code == 0 and run.stdout.ends_with("that the target can't show: none\n")
     }
+  })
+}
+
+test "a word that's too small is told the size that's needed, even above 4096" with scenarios {
+  with_tool(() => {
+    // The white has next to no brightness, which makes the coefficients about 10^1300.
+    write_file("dim", "red 1 0\ngreen 0 1\nblue 0 -1\nwhite 0.3 1/1{"0".repeat(1300)}")
+    expect run_command("dim 709 --bits 4096")
+      == failure(1, "the coefficients need at least 4320 bits, and --bits is 4096")
+  })
+}
+
+test "inputs may have 4096 bits, and the accumulator more" with scenarios {
+  with_tool(() => {
+    expect run_command("709 709 --bits 2 --input-bits 4096")
+      == CommandResult { stdout: widest_inputs.utf8_lossy() }
   })
 }
 

@@ -2,8 +2,10 @@
 import big { Integer, power }
 import ./vector { is_negative }
 
+pub const max_bits = 4096
+
 // The sizes that the command accepts, for a coefficient or an input.
-pub type WordSize = Int where 1 <= it < 1 << 32
+pub type WordSize = Int where 1 <= it <= max_bits
 
 // Whether a two's complement word with this many bits can hold the number.
 pub spec fn fits(number: Int, bits: Int) -> Bool {

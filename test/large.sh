@@ -1,12 +1,12 @@
 #!/bin/sh
-# Runs the built program on words and measurements far longer than any real ones.
+# Runs the built program on the largest words, and measurements far longer than any real ones.
 set -eu
 
 cp "$(dirname "$0")"/../panels/*.txt .
 
-"$PROGRAM" bt2020.txt bt709.txt --bits 1000000 > out
+"$PROGRAM" bt2020.txt bt709.txt --bits 4096 > out
 grep -qx 'Gray: exact' out
-grep -qx 'Accumulator: 2000000 bits, signed' out
+grep -qx 'Accumulator: 8192 bits, signed' out
 
 # Gives each coordinate another 3,000 digits. The white gets the same ones in every file.
 lengthen() {

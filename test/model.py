@@ -227,6 +227,8 @@ def main():
     assert check(source, target, 1, 2) == "different whites"
 
     random.seed(1)
+    assert check(measured_panel(), measured_panel(), 4096, 4096) == "different whites"
+
     kinds = Counter()
     for _ in range(1500):
         makers = random.choices([measured_panel, coarse_panel, stretched_panel], [2, 2, 1], k=2)

@@ -30,9 +30,6 @@ diff bt2020-to-bt709.out out
 expect_exit 2 "$PROGRAM" bt709.txt missing --bits 12
 expect_text err 'no such file or folder'
 
-# This isn't in main.tests, where damaging the number would ask for a word that takes gigabytes.
-expect_exit 2 "$PROGRAM" bt2020.txt bt709.txt --bits 4294967296
-
 # A report that can't be written isn't a success.
 if [ -w /dev/full ]; then
   expect_exit 3 sh -c '"$PROGRAM" bt2020.txt bt709.txt --bits 12 > /dev/full'
@@ -41,3 +38,5 @@ fi
 
 expect_exit 0 "$PROGRAM" --help
 expect_text out usage
+grep -q -- '^  --bits N .*(1 to 4096)' out
+grep -q -- '^  --input-bits N .*(1 to 4096)' out
