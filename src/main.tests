@@ -162,6 +162,33 @@ test "a file that can't be read or understood exits with 2" with scenarios {
   })
 }
 
+// BT.709, with a comment that brings it to this many bytes.
+fn padded_panel(size: Size, filler: u8) -> List<u8> {
+  concat([bt709, "#", List.filled(size - bt709.size - 1, filler)])
+}
+
+test "a file may have 65536 bytes, and no more" with scenarios {
+  arguments = each("long 709 --bits 12", "709 long --bits 12")
+  filler: u8 = each(' ', '\n', 0, 0xff)
+  with_tool(() => {
+    write_file("long", padded_panel(65536, filler))
+    expect run_command(arguments) == run_command("709 709 --bits 12")
+
+    write_file("long", padded_panel(65537, filler))
+    expect run_command(arguments) == failure(2, "long: the file is larger than 65536 bytes")
+  })
+}
+
+test "a file that's too long is refused in its turn, whatever it holds" with scenarios {
+  with_tool(() => {
+    write_file("long", "red 64 33\n".repeat(7000))
+    write_file("typo", "red 0.64 0.33")
+    expect run_command("long typo --bits 12")
+      == failure(2, "long: the file is larger than 65536 bytes")
+    expect run_command("typo long --bits 12") == failure(2, "typo: there's no line for green")
+  })
+}
+
 test "each mistake in a file has its own message" with scenarios {
   (contents, message) = each(
     ("red 0.64", "line 1: expected a color and its x and y, as in: red 0.640 0.330"),
