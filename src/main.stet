@@ -11,6 +11,11 @@ import ./panel_file
 import ./report
 import ./word { WordSize }
 
+// Nothing is read without the limit on a panel's file, so no input can be read without end.
+claim before io.Reader.read_all(_, max_bytes) { max_bytes <= 65536 }
+claim never uses files except [io.reader, io.Reader.read_all]
+claim never uses Stdin except [io.Reader.read_all]
+
 // Derives the matrix from the SOURCE panel to the TARGET panel, and integers that keep gray.
 // Each file has lines for red, green, blue and white, such as: red 0.640 0.330
 data Options {
