@@ -1,8 +1,7 @@
 # Notes
 
 ## Open questions
-- **Should a file have a limit on its size?** It's read whole, so an endless one, such as
-  /dev/zero, is read until memory runs out.
+None.
 
 ## Rules that must always hold
 1. The exact matrix makes the target give off the same light as the source, with no rounding.
@@ -15,6 +14,7 @@
 8. The report says "Gray: exact" only if every gray comes out unchanged.
 9. A number in a panel's file is read with exactly the value that it's written with.
 10. No report is ever made from a coordinate outside -2 to 2.
+11. No panel's file or word size, however large, makes the command crash or read without end.
 
 ## Other rules
 - When the whites differ, every color keeps its coordinates. Both whites count as equally bright,
@@ -39,4 +39,5 @@
   one line, the order is the number of words, the color, x and then y.
 - A panel's file has each of the four colors exactly once, in upper or lower case. A number has no
   exponent and no decimal comma.
+- A file that's too large is refused for that, whatever mistakes it holds.
 - If both panels are at fault, only the source is reported. A refusal prints no part of the report.

@@ -66,9 +66,11 @@ Write other units as fractions: HDR10's `red 34000 16000` is `red 34000/50000 16
 that stays inside the range, such as 0.064 for 0.64, can't be told from a measurement, so check
 your numbers.
 
+A file, or a pipe, may have 65536 bytes, comments and all. A longer one is refused at once.
+
 The exit code is 1 if a panel is refused or the word is too small for the coefficients, 2 for a bad
-command line or a file that can't be read or understood, and 3 if the report couldn't be written.
-A pipe that's closed early ends the command quietly, with 141.
+command line or a file that can't be read, is too large or has a mistake, and 3 if the report
+couldn't be written. A pipe that's closed early ends the command quietly, with 141.
 
 ## What's proved
 
@@ -108,6 +110,7 @@ These hold for all measurements and word sizes.
   places is the nearest such decimal.
 
 **Running**
+- Every read of a file or a pipe has a limit of at most 65536 bytes.
 - Each step from a file's bytes to the report's text comes to an end.
 - No index, sum or conversion in the program's own code can fail. That leaves out the libraries,
   running out of memory or stack, and the five checks below.
@@ -130,6 +133,9 @@ Either would stop the command with a panic, before it prints anything.
 
 - That the command gives each step the right panel and sizes, prints every part of the report, and
   exits with the right code.
+- That a file of just 65536 bytes is accepted, and that a longer or endless one is refused at once.
+- That the command takes just the sizes from 1 to 4096, and that the largest words and files don't
+  run it out of memory.
 - Splitting a file into lines, that a good file is accepted, and which mistake is reported in a bad
   one.
 - The report's other words and its layout: each entry's place in its table, the formula for `out`,

@@ -32,9 +32,18 @@ Options is cli.Cli {
 // The ways that a run can fail. Each one holds the message for the user.
 type Failure = refused(Text) | bad_input(Text) | write_failed(Text)
 
+const max_file_bytes = 65536
+
 fn read_panel(file: cli.File) -> Panel {
   // A reader, so that the file may be a pipe.
-  contents = io.reader(file.path()).read_all() catch e { fail Failure.bad_input("{e.unquoted()}") }
+  contents = io.reader(file.path()).read_all(max_file_bytes) catch e {
+    if e.reason is :too_large {
+      fail Failure.bad_input("{file.text()}: the file is larger than {max_file_bytes} bytes")
+    }
+
+    fail Failure.bad_input("{e.unquoted()}")
+  }
+
   measured = panel_file.parse(contents) catch mistake {
     fail Failure.bad_input("{file.text()}: {mistake.reason()}")
   }

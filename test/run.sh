@@ -27,6 +27,35 @@ diff bt2020-to-bt709.out out
 cat bt709.txt | expect_exit 0 "$PROGRAM" bt2020.txt /dev/stdin --bits 12 --input-bits 10
 diff bt2020-to-bt709.out out
 
+expect_too_large() {
+  expect_exit 2 timeout 20 "$PROGRAM" bt2020.txt "$1" --bits 12
+  echo "keepgray: $1: the file is larger than 65536 bytes" | diff - err
+  diff /dev/null out
+}
+
+# Prints BT.709, and then blank lines up to this many bytes.
+padded_panel() {
+  { cat bt709.txt; yes ''; } | head -c "$1"
+}
+
+# A pipe may have 65536 bytes, and no more.
+padded_panel 65536 | expect_exit 0 "$PROGRAM" bt2020.txt /dev/stdin --bits 12 --input-bits 10
+diff bt2020-to-bt709.out out
+padded_panel 65537 | expect_too_large /dev/stdin
+
+# One byte too many is refused at once, though the pipe is still open here.
+mkfifo pipe
+exec 3<> pipe
+padded_panel 65537 >&3 &
+expect_too_large pipe
+exec 3>&-
+wait
+
+# So is input that never ends.
+cat /dev/zero | expect_too_large /dev/stdin
+yes '# a comment' | expect_too_large /dev/stdin
+expect_too_large /dev/zero
+
 expect_exit 2 "$PROGRAM" bt709.txt missing --bits 12
 expect_text err 'no such file or folder'
 
