@@ -146,4 +146,5 @@ Either would stop the command with a panic, before it prints anything.
 
 The tests use the matrices in ITU-R BT.2087, BT.2407 and CSS Color 4, and brute force over small
 inputs. test/model.py checks the printed report for 1,500 random pairs of panels against a separate
-model in Python. test/large.sh runs words of 4096 bits, and coordinates of 3,000 digits.
+model in Python. test/large.sh runs words of 4096 bits, and files that long coordinates fill to
+65536 bytes.
