@@ -74,7 +74,7 @@ couldn't be written. A pipe that's closed early ends the command quietly, with 1
 
 ## What's proved
 
-These hold for all measurements and word sizes.
+These hold for all coordinates from -2 to 2, and all word sizes from 1 to 4096.
 
 **Reading**
 - A number gets exactly the value that it's written with. Every decimal and fraction is accepted as
