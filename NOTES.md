@@ -4,7 +4,9 @@
 None.
 
 ## Rules that must always hold
-1. The exact matrix makes the target give off the same light as the source, with no rounding.
+1. With `--white keep`, or a shared white, the exact matrix makes the target give off the same light
+   as the source. With `adapt`, it's that light after the Bradford transform. With `fit`, it's that
+   light times one factor above 0, so every color keeps its coordinates. Nothing is rounded.
 2. When two panels share a white, equal inputs always give exactly equal outputs.
 3. Every coefficient fits the word.
 4. No valid input overflows the stated accumulator.
@@ -15,12 +17,25 @@ None.
 9. A number in a panel's file is read with exactly the value that it's written with.
 10. No report is ever made from a coordinate outside -2 to 2.
 11. No panel's file or word size, however large, makes the command crash or read without end.
+12. With `adapt`, every gray comes out exactly as it went in, whatever the two whites are.
+13. With `fit`, no gray is clipped: each output is from 0 to the gray's own level.
+14. When the whites have equal values, all three choices give the same answer, with no part on the
+    whites and no refusal of them.
+15. With any choice, rules 3, 4, 5, 7 and 8 are true of the matrices that are printed.
 
 ## Other rules
-- When the whites differ, every color keeps its coordinates. Both whites count as equally bright,
-  and gray keeps the source's tint. There's no chromatic adaptation.
+- With `keep`, which is the default, both whites count as equally bright, and gray keeps the
+  source's tint.
+- `adapt` uses the linear Bradford transform, with the rows 0.8951 0.2664 -0.1614, -0.7502 1.7135
+  0.0367 and 0.0389 -0.0685 1.0296. It refuses a white with a response of 0 or less.
+- `fit` divides `keep`'s matrix by its largest row sum, even if that brightens. It refuses a source's
+  white that's outside the target's triangle, but takes one on an edge.
+- The report begins with a part on the whites whenever they differ at all, even if the rounded rows
+  then give "Gray: exact".
+- The factor, x and y in that part are rounded to six places as the entries are, so a tiny factor
+  is shown as 0.000000.
 - The word size is a coefficient's, sign included.
-- A white on an edge of its triangle is refused.
+- A white on an edge of its own panel's triangle is refused.
 - The list of colors that can't be shown is drawn from the seven corners: red, green, blue, yellow,
   cyan, magenta and white. Every other source color is a mix of these and black.
 - The worst error is a bound, which allows half a code for the rounding of any shift. So "at most
@@ -40,4 +55,5 @@ None.
 - A panel's file has each of the four colors exactly once, in upper or lower case. A number has no
   exponent and no decimal comma.
 - A file that's too large is refused for that, whatever mistakes it holds.
-- If both panels are at fault, only the source is reported. A refusal prints no part of the report.
+- Both files are judged first, then the whites, and then the word. If both panels or both whites are
+  at fault, only the source is reported. A refusal prints no part of the report.
