@@ -5,10 +5,10 @@ import cli
 import io
 import system
 import ./coefficients
-import ./conversion
 import ./panel { Panel }
 import ./panel_file
 import ./report
+import ./whites
 import ./word { WordSize }
 
 // Nothing is read without the limit on a panel's file, so no input can be read without end.
@@ -54,14 +54,14 @@ fn read_panel(file: cli.File) -> Panel {
 fn run(options: Options) {
   source = read_panel(options.source)
   target = read_panel(options.target)
-  exact = conversion.between(source, target)
-  chosen = coefficients.choose(exact, options.bits) catch e {
+  plan = whites.plan(source, target)
+  chosen = coefficients.choose(plan.exact, options.bits) catch e {
     fail Failure.refused(
       "the coefficients need at least {e.needed_bits} bits, and --bits is {options.bits}"
     )
   }
 
-  output = report.text(exact, chosen, options.bits, options.input_bits else options.bits)
+  output = report.text(plan, chosen, options.bits, options.input_bits else options.bits)
   io.with_stdout(printer => printer(output)) catch e {
     fail Failure.write_failed("the output is incomplete: {e.text()}")
   }

@@ -7,7 +7,11 @@ const dci_p3: [u8] = embed "../panels/dci-p3.txt"
 const bt2020_to_bt709: [u8] = embed "../test/bt2020-to-bt709.out"
 const hdr10_to_bt709: [u8] = embed "../test/hdr10-to-bt709.out"
 const bt709_to_ends: [u8] = embed "../test/bt709-to-ends.out"
+const bt709_to_near: [u8] = embed "../test/bt709-to-near.out"
 const widest_inputs: [u8] = embed "../test/widest-inputs.out"
+
+// A measured television, which still needs a line for its white.
+const measured_primaries = "red 0.6712 0.3141\ngreen 0.2741 0.6533\nblue 0.1522 0.0531\n"
 
 fn with_tool(scene: fn()) {
   scenarios.run(main, autostart: false, () => {
@@ -265,9 +269,11 @@ test "a white is shared however it's written, and not if it's a digit off" with 
     primaries = "red 0.708 0.292\ngreen 0.170 0.797\nblue 0.131 0.046\n"
     write_file("same", "{primaries}white 6254/20000 +.329")
     expect run_command("same 709 --bits 64").stdout.contains("\nGray: exact\n")
+    expect run_command("same 709 --bits 64").stdout.starts_with("Exact matrix")
 
     write_file("near", "{primaries}white 0.3127 0.329000000001")
     expect run_command("near 709 --bits 64").stdout.contains("\nGray: the whites differ\n")
+    expect run_command("near 709 --bits 64").stdout.starts_with("The whites differ: kept\n")
   })
 }
 
@@ -275,5 +281,12 @@ test "gray is exact where the whites differ by too little for the word to tell" 
   with_tool(() => {
     write_file("near", "red 0.708 0.292\ngreen 0.170 0.797\nblue 0.131 0.046\nwhite 0.3127 0.3291")
     expect run_command("near 709 --bits 8").stdout.contains("\nGray: exact\n")
+  })
+}
+
+test "the report begins by saying that the whites differ, even if gray is exact" with scenarios {
+  with_tool(() => {
+    write_file("near", "{measured_primaries}white 0.3130 0.3288\n")
+    expect run_command("709 near --bits 8") == CommandResult { stdout: bt709_to_near.utf8_lossy() }
   })
 }

@@ -46,6 +46,13 @@ pub spec fn white_light(lights: [Vector; 3], axis: Axis) -> Int {
   lights[0][axis].value() + lights[1][axis].value() + lights[2][axis].value()
 }
 
+// The XYZ of full white.
+pub fn Panel.white(self) -> Vector {
+  claim every axis in 0..3 { result[axis].value() == white_light(@lights, axis) }
+
+  vector.add(vector.add(@lights[0], @lights[1]), @lights[2])
+}
+
 // The Y of full white.
 pub fn Panel.brightness(self) -> Integer {
   claim result.value() == white_light(@lights, 1)

@@ -10,14 +10,17 @@ import ./gamut
 import ./panel { Measurements, Panel, channel_names }
 import ./pixel
 import ./vector { Axis }
+import ./whites { Plan }
 import ./word { WordSize }
 
-pub fn text(exact: Matrix, chosen: Coefficients, bits: Size, input_bits: Size) -> Text {
+pub fn text(plan: Plan, chosen: Coefficients, bits: Size, input_bits: Size) -> Text {
   claim terminates
 
   // The words take these for granted.
-  proved require coefficients.is_rounding_of(chosen, exact), coefficients.fits_word(chosen, bits)
+  proved require coefficients.is_rounding_of(chosen, plan.exact),
+    coefficients.fits_word(chosen, bits)
 
+  exact = plan.exact
   sections = [
     exact_section(exact),
     decimal_section(exact),
@@ -28,7 +31,16 @@ pub fn text(exact: Matrix, chosen: Coefficients, bits: Size, input_bits: Size) -
     gamut_section(exact),
   ]
 
-  sections.join("\n")
+  whites_section(plan) + sections.join("\n")
+}
+
+// This includes the blank line after it, since a shared white gets neither.
+fn whites_section(plan: Plan) -> Text {
+  match plan.treatment {
+    :shared => ""
+    :kept => "The whites differ: kept\n"
+      + "  Colors keep their coordinates. See --white for the other choices.\n\n"
+  }
 }
 
 fn exact_section(exact: Matrix) -> Text {

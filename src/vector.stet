@@ -52,6 +52,12 @@ pub fn scale(vector: Vector, factor: Integer) -> Vector {
   [vector[0].mul(factor), vector[1].mul(factor), vector[2].mul(factor)]
 }
 
+pub fn add(a: Vector, b: Vector) -> Vector {
+  claim every axis in 0..3 { result[axis].value() == a[axis].value() + b[axis].value() }
+
+  [a[0].add(b[0]), a[1].add(b[1]), a[2].add(b[2])]
+}
+
 pub fn subtract(a: Vector, b: Vector) -> Vector {
   claim every axis in 0..3 { result[axis].value() == a[axis].value() - b[axis].value() }
 

@@ -193,7 +193,14 @@ def check(source, target, bits, input_bits):
 
     assert (run.returncode, run.stderr) == (0, "")
     shares_white = list(map(Fraction, source[3])) == list(map(Fraction, target[3]))
-    check_report(run.stdout, exact, shares_white, bits, input_bits)
+    report = run.stdout
+    if not shares_white:
+        whites, report = report.split("\n\n", 1)
+        assert whites == (
+            "The whites differ: kept\n"
+            "  Colors keep their coordinates. See --white for the other choices."
+        )
+    check_report(report, exact, shares_white, bits, input_bits)
     return "shared white" if shares_white else "different whites"
 
 
