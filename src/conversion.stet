@@ -60,21 +60,15 @@ pub fn between(source: Panel, target: Panel) -> Matrix {
   claim if share_white(source, target) { rows_add_up_to_one(result) }
   claim not is_zero(result)
 
-  from_red = vector.solve(target.lights, source.lights[0])
-  from_green = vector.solve(target.lights, source.lights[1])
-  from_blue = vector.solve(target.lights, source.lights[2])
-  divisor = vector.determinant(target.lights[0], target.lights[1], target.lights[2])
-
-  // The divisor's sign moves to the numerators, so that the denominator is positive.
-  factor = target.brightness().mul_int(divisor.sign())
-  prove max(divisor.value(), -divisor.value()) * white_light(source.lights, 1) > 0
+  unscaled = solve(source.lights, target.lights)
+  factor = target.brightness()
   matrix = Matrix {
     rows: [
-      vector.scale([from_red[0], from_green[0], from_blue[0]], factor),
-      vector.scale([from_red[1], from_green[1], from_blue[1]], factor),
-      vector.scale([from_red[2], from_green[2], from_blue[2]], factor),
+      vector.scale(unscaled.rows[0], factor),
+      vector.scale(unscaled.rows[1], factor),
+      vector.scale(unscaled.rows[2], factor),
     ],
-    denominator: divisor.abs().mul(source.brightness()),
+    denominator: unscaled.denominator.mul(source.brightness()),
   }
 
   proof {
@@ -93,4 +87,25 @@ pub fn between(source: Panel, target: Panel) -> Matrix {
   }
 
   matrix
+}
+
+// Each column of the result mixes the `to` vectors into one of the `from` vectors.
+pub fn solve(from: [Vector; 3], to: [Vector; 3]) -> Matrix {
+  proved require volume(to[0], to[1], to[2]) != 0
+
+  from_red = vector.solve(to, from[0])
+  from_green = vector.solve(to, from[1])
+  from_blue = vector.solve(to, from[2])
+  divisor = vector.determinant(to[0], to[1], to[2])
+
+  // The divisor's sign moves to the numerators, so that the denominator is positive.
+  sign = Integer.from_int(divisor.sign())
+  Matrix {
+    rows: [
+      vector.scale([from_red[0], from_green[0], from_blue[0]], sign),
+      vector.scale([from_red[1], from_green[1], from_blue[1]], sign),
+      vector.scale([from_red[2], from_green[2], from_blue[2]], sign),
+    ],
+    denominator: divisor.abs(),
+  }
 }

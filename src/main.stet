@@ -21,12 +21,17 @@ claim never uses Stdin except [io.Reader.read_all]
 data Options {
   source: cli.File,
   target: cli.File,
-  bits: WordSize,         // the size of a coefficient's word, sign included
-  input_bits: WordSize?,  // the size of an unsigned input (default: the same as --bits)
+  bits: WordSize,                // the size of a coefficient's word, sign included
+  input_bits: WordSize?,         // the size of an unsigned input (default: the same as --bits)
+  white: whites.Choice = :keep,  // what to do if the whites differ
 }
 
 Options is cli.Cli {
-  source as "SOURCE", target as "TARGET", bits as "--bits N", input_bits as "--input-bits N"
+  source as "SOURCE",
+  target as "TARGET",
+  bits as "--bits N",
+  input_bits as "--input-bits N",
+  white as "--white CHOICE"
 }
 
 // The ways that a run can fail. Each one holds the message for the user.
@@ -51,10 +56,21 @@ fn read_panel(file: cli.File) -> Panel {
   Panel(measured) catch refusal { fail Failure.refused("{file.text()}: {refusal.reason()}") }
 }
 
+fn white_refusal_reason(refusal: whites.Refusal, options: Options) -> Text {
+  not_adaptable = "white can't be adapted, since a Bradford response isn't above 0"
+  match refusal {
+    :source_not_adaptable => "{options.source.text()}: {not_adaptable}"
+    :target_not_adaptable => "{options.target.text()}: {not_adaptable}"
+  }
+}
+
 fn run(options: Options) {
   source = read_panel(options.source)
   target = read_panel(options.target)
-  plan = whites.plan(source, target)
+  plan = whites.plan(source, target, options.white) catch refusal {
+    fail Failure.refused(white_refusal_reason(refusal, options))
+  }
+
   chosen = coefficients.choose(plan.exact, options.bits) catch e {
     fail Failure.refused(
       "the coefficients need at least {e.needed_bits} bits, and --bits is {options.bits}"

@@ -8,16 +8,22 @@ const bt2020_to_bt709: [u8] = embed "../test/bt2020-to-bt709.out"
 const hdr10_to_bt709: [u8] = embed "../test/hdr10-to-bt709.out"
 const bt709_to_ends: [u8] = embed "../test/bt709-to-ends.out"
 const bt709_to_near: [u8] = embed "../test/bt709-to-near.out"
+const p3_adapted_to_bt709: [u8] = embed "../test/p3-adapted-to-bt709.out"
+const ruby_to_ruby: [u8] = embed "../test/ruby-to-ruby.out"
 const widest_inputs: [u8] = embed "../test/widest-inputs.out"
 
 // A measured television, which still needs a line for its white.
 const measured_primaries = "red 0.6712 0.3141\ngreen 0.2741 0.6533\nblue 0.1522 0.0531\n"
+
+// This white is so red that it can't be adapted, and it's outside BT.709.
+const ruby = "red 1 0\ngreen 0 1\nblue 0 0\nwhite 0.7 0.29\n"
 
 fn with_tool(scene: fn()) {
   scenarios.run(main, autostart: false, () => {
     write_file("709", bt709)
     write_file("2020", bt2020)
     write_file("p3", dci_p3)
+    write_file("ruby", ruby)
     scene()
   })
 }
@@ -287,6 +293,48 @@ test "gray is exact where the whites differ by too little for the word to tell" 
 test "the report begins by saying that the whites differ, even if gray is exact" with scenarios {
   with_tool(() => {
     write_file("near", "{measured_primaries}white 0.3130 0.3288\n")
-    expect run_command("709 near --bits 8") == CommandResult { stdout: bt709_to_near.utf8_lossy() }
+    expect run_command("709 near --bits 8 {each("", "--white keep")}")
+      == CommandResult { stdout: bt709_to_near.utf8_lossy() }
+  })
+}
+
+test "adapt takes the source's white to the target's" with scenarios {
+  with_tool(() => {
+    expect run_command("p3 709 --bits 12 --input-bits 10 --white adapt")
+      == CommandResult { stdout: p3_adapted_to_bt709.utf8_lossy() }
+  })
+}
+
+test "a white that can't be adapted is refused before the word, the source's first" with scenarios {
+  panels = each("709 ruby", "ruby 709", "ruby redder")
+  with_tool(() => {
+    write_file("redder", "red 1 0\ngreen 0 1\nblue 0 0\nwhite 0.8 0.19\n")
+    expect run_command("{panels} --bits 1 --white adapt")
+      == failure(1, "ruby: white can't be adapted, since a Bradford response isn't above 0")
+  })
+}
+
+test "the target's file is judged before the source's white" with scenarios {
+  with_tool(() => {
+    write_file("typo", "red 0.64 0.33")
+    expect run_command("ruby typo --bits 12 --white adapt")
+      == failure(2, "typo: there's no line for green")
+  })
+}
+
+test "the choice changes nothing for a shared white, even one that can't be adapted"
+    with scenarios {
+  choice = each(whites.Choice.all)
+  with_tool(() => {
+    write_file("ruby2", "red 0.9 0.1\ngreen 0.1 0.9\nblue 0.1 0\nwhite 7/10 29/100\n")
+    expect run_command("ruby ruby2 --bits 10 --white {choice.name}")
+      == CommandResult { stdout: ruby_to_ruby.utf8_lossy() }
+  })
+}
+
+test "any other word for --white is a bad command line" with scenarios {
+  with_tool(() => {
+    expect run_command("709 p3 --bits 12 --white {each("bradford", "Keep", "ad")}")
+      == failure(2, "--white has to be one of keep, adapt (see --help)")
   })
 }

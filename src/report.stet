@@ -40,6 +40,8 @@ fn whites_section(plan: Plan) -> Text {
     :shared => ""
     :kept => "The whites differ: kept\n"
       + "  Colors keep their coordinates. See --white for the other choices.\n\n"
+    :adapted => "The whites differ: adapted\n"
+      + "  The source's white becomes the target's, by the Bradford transform.\n\n"
   }
 }
 

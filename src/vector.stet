@@ -64,6 +64,15 @@ pub fn subtract(a: Vector, b: Vector) -> Vector {
   [a[0].sub(b[0]), a[1].sub(b[1]), a[2].sub(b[2])]
 }
 
+// Multiplies each part by the same part of the other.
+pub fn multiply(a: Vector, b: Vector) -> Vector {
+  claim every axis in 0..3 { result[axis].value() == a[axis].value() * b[axis].value() }
+
+  [a[0].mul(b[0]), a[1].mul(b[1]), a[2].mul(b[2])]
+}
+
+pub fn dot(a: Vector, b: Vector) -> Integer { sum(multiply(a, b)) }
+
 pub fn sum(vector: Vector) -> Integer {
   claim result.value() == total(vector)
 

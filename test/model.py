@@ -18,6 +18,11 @@ COLORS = {
     "red": (1, 0, 0), "green": (0, 1, 0), "blue": (0, 0, 1),
     "yellow": (1, 1, 0), "cyan": (0, 1, 1), "magenta": (1, 0, 1), "white": (1, 1, 1),
 }
+BRADFORD = [
+    [Fraction(number) for number in row.split()]
+    for row in ["0.8951 0.2664 -0.1614", "-0.7502 1.7135 0.0367", "0.0389 -0.0685 1.0296"]
+]
+CHOICES = ["keep", "adapt"]
 
 
 def dot(a, b):
@@ -51,6 +56,17 @@ def lights(points):
     if white[1] <= 0:
         return "has no brightness"
     return [[part * share / white[1] for part in p] for p, share in zip(primaries, shares)]
+
+
+def white_responses(points):
+    x, y = map(Fraction, points[3])
+    return [dot(row, [x / y, 1, (1 - x - y) / y]) for row in BRADFORD]
+
+
+def adapted(light, source, target):
+    """The light whose responses are this one's, times the target white's and over the source's."""
+    gains = [new / old for new, old in zip(white_responses(target), white_responses(source))]
+    return solve(list(zip(*BRADFORD)), [dot(row, light) * g for row, g in zip(BRADFORD, gains)])
 
 
 def first_out_of_range(points):
@@ -99,7 +115,7 @@ def check_edge(message, points):
     assert white * opposite < 0 if where == "beyond" else white == 0
 
 
-def check_report(report, exact, shares_white, bits, input_bits):
+def check_report(report, exact, must_keep_gray, bits, input_bits):
     fractions, decimals, integers, gray, error, accumulator, gamut = report.split("\n\n")
     assert grid(fractions) == [[str(x) for x in row] for row in exact]  # in lowest terms
     assert all(
@@ -119,7 +135,7 @@ def check_report(report, exact, shares_white, bits, input_bits):
     full = 2**input_bits - 1
     levels = {0, 1, full // 2, full, random.randint(0, full)}
     sums = [sum(row) for row in chosen]
-    if shares_white or sums == [2**shift] * 3:
+    if must_keep_gray or sums == [2**shift] * 3:
         assert gray.startswith("Gray: exact") and f"adds up to {2**shift}," in gray
         assert all(output(at, [level] * 3) == level for at in range(3) for level in levels)
     else:
@@ -158,12 +174,12 @@ def check_report(report, exact, shares_white, bits, input_bits):
             assert is_rounded_up(size, 100 * beyond)
 
 
-def check(source, target, bits, input_bits):
+def check(source, target, bits, input_bits, choice):
     """Runs one case, and returns what kind it was."""
     for name, points in [("source", source), ("target", target)]:
         with open(name, "w") as file:
             file.writelines(f"{c} {x} {y}\n" for c, (x, y) in zip(CHANNELS + ["white"], points))
-    options = ["--bits", str(bits), "--input-bits", str(input_bits)]
+    options = ["--bits", str(bits), "--input-bits", str(input_bits), "--white", choice]
     run = subprocess.run(
         [os.environ["PROGRAM"], "source", "target", *options], capture_output=True, text=True
     )
@@ -185,23 +201,40 @@ def check(source, target, bits, input_bits):
                 check_edge(run.stderr, points)
             return reason
 
-    exact = [list(row) for row in zip(*[solve(lights(target), light) for light in lights(source)])]
+    shares_white = list(map(Fraction, source[3])) == list(map(Fraction, target[3]))
+    treatment = "shared white" if shares_white else choice
+    goals = lights(source)
+    if treatment == "adapt":
+        for name, points in [("source", source), ("target", target)]:
+            if min(white_responses(points)) <= 0:
+                assert (run.returncode, run.stdout) == (1, "")
+                assert run.stderr == (
+                    f"keepgray: {name}: white can't be adapted,"
+                    " since a Bradford response isn't above 0\n"
+                )
+                return f"{name} can't be adapted"
+        goals = [adapted(light, source, target) for light in goals]
+
+    exact = [list(row) for row in zip(*[solve(lights(target), light) for light in goals])]
     if not all_fit(exact, 0, bits):
         needed = next(size for size in itertools.count(bits) if all_fit(exact, 0, size))
         assert (run.returncode, run.stdout) == (1, "") and f"at least {needed} bits" in run.stderr
         return "word too small"
 
     assert (run.returncode, run.stderr) == (0, "")
-    shares_white = list(map(Fraction, source[3])) == list(map(Fraction, target[3]))
-    report = run.stdout
-    if not shares_white:
-        whites, report = report.split("\n\n", 1)
+    whites, report = (None, run.stdout) if shares_white else run.stdout.split("\n\n", 1)
+    check_report(report, exact, treatment in ["shared white", "adapt"], bits, input_bits)
+    if treatment == "keep":
         assert whites == (
             "The whites differ: kept\n"
             "  Colors keep their coordinates. See --white for the other choices."
         )
-    check_report(report, exact, shares_white, bits, input_bits)
-    return "shared white" if shares_white else "different whites"
+    elif treatment == "adapt":
+        assert whites == (
+            "The whites differ: adapted\n"
+            "  The source's white becomes the target's, by the Bradford transform."
+        )
+    return treatment
 
 
 def measured_panel():
@@ -231,10 +264,11 @@ def main():
     # Every coefficient is 0 here, so the accumulator is the smallest word that there is.
     source = [["1", "2/3"], ["1", "4/3"], ["0", "1/3"], ["2/3", "7/9"]]
     target = [["-1/3", "0"], ["1", "-1/3"], ["2/3", "4/3"], ["2/3", "1/15"]]
-    assert check(source, target, 1, 2) == "different whites"
+    assert check(source, target, 1, 2, "keep") == "keep"
 
     random.seed(1)
-    assert check(measured_panel(), measured_panel(), 4096, 4096) == "different whites"
+    for choice in CHOICES:
+        assert check(measured_panel(), measured_panel(), 4096, 4096, choice) == choice
 
     kinds = Counter()
     for _ in range(1500):
@@ -243,12 +277,13 @@ def main():
         if random.random() < 0.5:
             target[3] = source[3]
         case = source, target, random.choice([1, 2, 3, 4, 8, 12, 16, 70]), random.choice([1, 10, 65])
-        try:
-            kinds[check(*case)] += 1
-        except AssertionError:
-            print("failed on", case)
-            raise
-    assert len(kinds) == 8, f"some kind of case never came up: {kinds}"
+        for choice in CHOICES:
+            try:
+                kinds[check(*case, choice)] += 1
+            except AssertionError:
+                print("failed on", case, choice)
+                raise
+    assert len(kinds) == 11, f"some kind of case never came up: {kinds}"
 
 
 main()
