@@ -3,7 +3,7 @@ import big { Integer, power }
 import ./coefficients { Coefficients }
 import ./inputs { is_valid }
 import ./pixel { weighted_sum }
-import ./vector { Vector }
+import ./vector { Vector, larger, smaller }
 import ./word { fits }
 
 // A signed word, and the range of the sums that it has to hold.
@@ -55,12 +55,4 @@ pub fn needed(chosen: Coefficients, input_bits: Size) -> Accumulator {
   lowest = smaller(red.lowest.sum, smaller(green.lowest.sum, blue.lowest.sum))
   highest = larger(red.highest.sum, larger(green.highest.sum, blue.highest.sum)).add(chosen.half())
   Accumulator { bits: max(word.signed_bits(lowest), word.signed_bits(highest)), lowest, highest }
-}
-
-fn smaller(a: Integer, b: Integer) -> Integer {
-  if a.compare(b) <= 0 { a } else { b }
-}
-
-fn larger(a: Integer, b: Integer) -> Integer {
-  if a.compare(b) >= 0 { a } else { b }
 }

@@ -61,6 +61,7 @@ fn white_refusal_reason(refusal: whites.Refusal, options: Options) -> Text {
   match refusal {
     :source_not_adaptable => "{options.source.text()}: {not_adaptable}"
     :target_not_adaptable => "{options.target.text()}: {not_adaptable}"
+    :outside_target => "the source's white is outside the target's triangle, so it can't be fitted"
   }
 }
 
@@ -77,7 +78,7 @@ fn run(options: Options) {
     )
   }
 
-  output = report.text(plan, chosen, options.bits, options.input_bits else options.bits)
+  output = report.text(plan, target, chosen, options.bits, options.input_bits else options.bits)
   io.with_stdout(printer => printer(output)) catch e {
     fail Failure.write_failed("the output is incomplete: {e.text()}")
   }

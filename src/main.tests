@@ -10,6 +10,8 @@ const bt709_to_ends: [u8] = embed "../test/bt709-to-ends.out"
 const bt709_to_near: [u8] = embed "../test/bt709-to-near.out"
 const p3_adapted_to_bt709: [u8] = embed "../test/p3-adapted-to-bt709.out"
 const ruby_to_ruby: [u8] = embed "../test/ruby-to-ruby.out"
+const bt709_fitted_to_cool: [u8] = embed "../test/bt709-fitted-to-cool.out"
+const edge_fitted_to_bt709: [u8] = embed "../test/edge-fitted-to-bt709.out"
 const widest_inputs: [u8] = embed "../test/widest-inputs.out"
 
 // A measured television, which still needs a line for its white.
@@ -23,6 +25,7 @@ fn with_tool(scene: fn()) {
     write_file("709", bt709)
     write_file("2020", bt2020)
     write_file("p3", dci_p3)
+    write_file("cool", "{measured_primaries}white 0.2851 0.2932\n")
     write_file("ruby", ruby)
     scene()
   })
@@ -317,7 +320,7 @@ test "a white that can't be adapted is refused before the word, the source's fir
 test "the target's file is judged before the source's white" with scenarios {
   with_tool(() => {
     write_file("typo", "red 0.64 0.33")
-    expect run_command("ruby typo --bits 12 --white adapt")
+    expect run_command("ruby typo --bits 12 --white {each("adapt", "fit")}")
       == failure(2, "typo: there's no line for green")
   })
 }
@@ -334,7 +337,50 @@ test "the choice changes nothing for a shared white, even one that can't be adap
 
 test "any other word for --white is a bad command line" with scenarios {
   with_tool(() => {
-    expect run_command("709 p3 --bits 12 --white {each("bradford", "Keep", "ad")}")
-      == failure(2, "--white has to be one of keep, adapt (see --help)")
+    expect run_command("709 cool --bits 12 --white {each("bradford", "Keep", "ad")}")
+      == failure(2, "--white has to be one of keep, adapt, fit (see --help)")
+  })
+}
+
+test "fit dims every color until the source's white fits" with scenarios {
+  with_tool(() => {
+    expect run_command("709 cool --bits 12 --input-bits 10 --white fit")
+      == CommandResult { stdout: bt709_fitted_to_cool.utf8_lossy() }
+  })
+}
+
+test "fit takes a white on an edge of the target's triangle" with scenarios {
+  with_tool(() => {
+    write_file("edge", "red 1 0\ngreen 0 1\nblue 0 0\nwhite 0.47 0.465\n")
+    expect run_command("edge 709 --bits 10 --input-bits 8 --white fit")
+      == CommandResult { stdout: edge_fitted_to_bt709.utf8_lossy() }
+  })
+}
+
+test "fit takes a white at a corner of the target's triangle" with scenarios {
+  with_tool(() => {
+    write_file("corner", "red 1 0\ngreen 0 1\nblue 0 0\nwhite 0.64 0.33\n")
+    expect run_command("corner 709 --bits 12 --white fit").stdout
+      .contains("  The integer matrix puts white at x 0.640000, y 0.330000.\n")
+  })
+}
+
+test "fit refuses a white that's outside by however little, before the word" with scenarios {
+  with_tool(() => {
+    write_file("past", "red 1 0\ngreen 0 1\nblue 0 0\nwhite 0.47 0.46500000000000000001\n")
+    expect run_command("{each("ruby", "past")} 709 --bits {each(12, 1)} --white fit")
+      == failure(1, "the source's white is outside the target's triangle, so it can't be fitted")
+  })
+}
+
+test "fit may brighten, if a primary is imaginary" with scenarios {
+  with_tool(() => {
+    // At a Y of 1, the source's white takes 5/8 of the target's red and green, and 1/4 of its blue.
+    primaries = "red 1 0\ngreen 0 1\nblue 0 -1\n"
+    write_file("from", "{primaries}white 5/11 4/11")
+    write_file("to", "{primaries}white 2/5 1/5")
+    expect run_command("from to --bits 12 --white fit").stdout.starts_with(
+      "The whites differ: fitted\n  Colors keep their coordinates, at 1.600000 times the brightness.\n"
+    )
   })
 }

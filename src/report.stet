@@ -13,7 +13,7 @@ import ./vector { Axis }
 import ./whites { Plan }
 import ./word { WordSize }
 
-pub fn text(plan: Plan, chosen: Coefficients, bits: Size, input_bits: Size) -> Text {
+pub fn text(plan: Plan, target: Panel, chosen: Coefficients, bits: Size, input_bits: Size) -> Text {
   claim terminates
 
   // The words take these for granted.
@@ -31,17 +31,23 @@ pub fn text(plan: Plan, chosen: Coefficients, bits: Size, input_bits: Size) -> T
     gamut_section(exact),
   ]
 
-  whites_section(plan) + sections.join("\n")
+  whites_section(plan, target, chosen) + sections.join("\n")
 }
 
 // This includes the blank line after it, since a shared white gets neither.
-fn whites_section(plan: Plan) -> Text {
+fn whites_section(plan: Plan, target: Panel, chosen: Coefficients) -> Text {
   match plan.treatment {
     :shared => ""
     :kept => "The whites differ: kept\n"
       + "  Colors keep their coordinates. See --white for the other choices.\n\n"
     :adapted => "The whites differ: adapted\n"
       + "  The source's white becomes the target's, by the Bradford transform.\n\n"
+    :fitted(factor) => {
+      (x, y) = whites.integer_white(chosen, target)
+      "The whites differ: fitted\n"
+        + "  Colors keep their coordinates, at {factor.to_fixed(6)} times the brightness.\n"
+        + "  The integer matrix puts white at x {x.to_fixed(6)}, y {y.to_fixed(6)}.\n\n"
+    }
   }
 }
 

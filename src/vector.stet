@@ -44,6 +44,14 @@ pub fn is_negative(number: Integer) -> Bool {
   number.compare(Integer.from_int(0)) < 0
 }
 
+pub fn smaller(a: Integer, b: Integer) -> Integer {
+  if a.compare(b) <= 0 { a } else { b }
+}
+
+pub fn larger(a: Integer, b: Integer) -> Integer {
+  if a.compare(b) >= 0 { a } else { b }
+}
+
 pub fn scale(vector: Vector, factor: Integer) -> Vector {
   claim every axis in 0..3 {
     result[axis].value() == vector[axis].value() * factor.value()
@@ -77,6 +85,15 @@ pub fn sum(vector: Vector) -> Integer {
   claim result.value() == total(vector)
 
   vector[0].add(vector[1]).add(vector[2])
+}
+
+pub fn mix(columns: [Vector; 3], weights: Vector) -> Vector {
+  claim every axis in 0..3 { result[axis].value() == mixed(columns, weights, axis) }
+
+  add(
+    add(scale(columns[0], weights[0]), scale(columns[1], weights[1])),
+    scale(columns[2], weights[2]),
+  )
 }
 
 pub fn determinant(a: Vector, b: Vector, c: Vector) -> Integer {

@@ -22,7 +22,7 @@ BRADFORD = [
     [Fraction(number) for number in row.split()]
     for row in ["0.8951 0.2664 -0.1614", "-0.7502 1.7135 0.0367", "0.0389 -0.0685 1.0296"]
 ]
-CHOICES = ["keep", "adapt"]
+CHOICES = ["keep", "adapt", "fit"]
 
 
 def dot(a, b):
@@ -174,6 +174,27 @@ def check_report(report, exact, must_keep_gray, bits, input_bits):
             assert is_rounded_up(size, 100 * beyond)
 
 
+def six_places(value):
+    units = math.floor(abs(value) * 10**6 + Fraction(1, 2))
+    return f"{'-' if value < 0 else ''}{units // 10**6}.{units % 10**6:06}"
+
+
+def check_fitted(whites, report, factor, target, input_bits):
+    integers = report.split("\n\n")[2]
+    half, shift = map(int, re.search(r"plus (\d+)\) >> (\d+)", integers).groups())
+    sums = [sum(map(int, row)) for row in grid(integers)]
+    for level in [0, 1, 2, 3, 2**input_bits - 1]:
+        assert all(0 <= (total * level + half) >> shift <= level for total in sums)
+
+    light = [dot(parts, sums) for parts in zip(*lights(target))]
+    x, y, _ = (six_places(part / sum(light)) for part in light)
+    assert whites == (
+        "The whites differ: fitted\n"
+        f"  Colors keep their coordinates, at {six_places(factor)} times the brightness.\n"
+        f"  The integer matrix puts white at x {x}, y {y}."
+    )
+
+
 def check(source, target, bits, input_bits, choice):
     """Runs one case, and returns what kind it was."""
     for name, points in [("source", source), ("target", target)]:
@@ -216,6 +237,17 @@ def check(source, target, bits, input_bits, choice):
         goals = [adapted(light, source, target) for light in goals]
 
     exact = [list(row) for row in zip(*[solve(lights(target), light) for light in goals])]
+    if treatment == "fit":
+        if lights(target[:3] + source[3:]) == "white is outside":
+            assert (run.returncode, run.stdout) == (1, "")
+            assert run.stderr == (
+                "keepgray: the source's white is outside the target's triangle,"
+                " so it can't be fitted\n"
+            )
+            return "can't be fitted"
+        factor = 1 / max(sum(row) for row in exact)
+        exact = [[x * factor for x in row] for row in exact]
+
     if not all_fit(exact, 0, bits):
         needed = next(size for size in itertools.count(bits) if all_fit(exact, 0, size))
         assert (run.returncode, run.stdout) == (1, "") and f"at least {needed} bits" in run.stderr
@@ -234,6 +266,8 @@ def check(source, target, bits, input_bits, choice):
             "The whites differ: adapted\n"
             "  The source's white becomes the target's, by the Bradford transform."
         )
+    elif treatment == "fit":
+        check_fitted(whites, report, factor, target, input_bits)
     return treatment
 
 
@@ -283,7 +317,7 @@ def main():
             except AssertionError:
                 print("failed on", case, choice)
                 raise
-    assert len(kinds) == 11, f"some kind of case never came up: {kinds}"
+    assert len(kinds) == 13, f"some kind of case never came up: {kinds}"
 
 
 main()
