@@ -42,3 +42,15 @@ check_long '[xy]$' 8180
 
 # One long coordinate makes for longer fractions than eight that share the room.
 check_long 'red y' 65440
+
+# Whites that differ. Adapting multiplies them together, so a long white is its slowest input.
+lengthen dci-p3.txt 100 'white x' 65440 > source
+lengthen bt709.txt 200 'white y' 65440 > target
+
+"$PROGRAM" source target --bits 4096 --white adapt > out
+grep -qx 'The whites differ: adapted' out
+grep -qx 'Gray: exact' out
+
+"$PROGRAM" source target --bits 4096 --white fit > out
+grep -qx 'The whites differ: fitted' out
+grep -q '^  The integer matrix puts white at x 0\.314[0-9]*, y 0\.351000\.$' out
