@@ -1,27 +1,32 @@
-// The algebra behind `between`.
+// The algebra behind `between` and `solve`.
 part of conversion
 
-spec fn is_cramers(matrix: Matrix, source: Panel, target: Panel) -> Bool {
-  [red, green, blue] = target.lights
+spec fn is_cramers(matrix: Matrix, from: [Vector; 3], to: [Vector; 3]) -> Bool {
+  [red, green, blue] = to
   divisor = volume(red, green, blue)
   sign = if divisor > 0 { 1 } else { -1 }
-  factor = white_light(target.lights, 1) * sign
-  matrix.denominator.value() == divisor * sign * white_light(source.lights, 1)
-    and every primary, light in source.lights {
-      matrix.rows[0][primary].value() == volume(light, green, blue) * factor
-        and matrix.rows[1][primary].value() == volume(red, light, blue) * factor
-        and matrix.rows[2][primary].value() == volume(red, green, light) * factor
-    }
+  matrix.denominator.value() == divisor * sign and every primary, light in from {
+    matrix.rows[0][primary].value() == volume(light, green, blue) * sign
+      and matrix.rows[1][primary].value() == volume(red, light, blue) * sign
+      and matrix.rows[2][primary].value() == volume(red, green, light) * sign
+  }
 }
 
-proof fn light_is_kept(matrix: Matrix, source: Panel, target: Panel, primary: Axis, axis: Axis) {
-  require is_cramers(matrix, source, target)
-  claim keeps_light(matrix, source, target, primary, axis)
+proof fn light_is_kept(
+  matrix: Matrix,
+  from: [Vector; 3],
+  to: [Vector; 3],
+  primary: Axis,
+  axis: Axis,
+) {
+  require is_cramers(matrix, from, to)
+  claim mixed_column(matrix, to, primary, axis)
+    == from[primary][axis].value() * matrix.denominator.value()
 
-  [red, green, blue] = target.lights
-  light = source.lights[primary]
+  [red, green, blue] = to
+  light = from[primary]
   divisor = volume(red, green, blue)
-  factor = white_light(target.lights, 1) * (if divisor > 0 { 1 } else { -1 })
+  factor = if divisor > 0 { 1 } else { -1 }
   mix = red[axis].value() * volume(light, green, blue)
     + green[axis].value() * volume(red, light, blue)
     + blue[axis].value() * volume(red, green, light)
@@ -64,53 +69,82 @@ proof fn some_light_is_kept(matrix: Matrix, source: Panel, target: Panel) {
 
 // A volume is linear in each vector, so a row adds up to the volume with the source's white in
 // place of `a`. If that's the target's white, a + b + c, then b and c add nothing to it.
-proof fn row_is_volume_of_white(source: Panel, target: Panel, a: Vector, b: Vector, c: Vector) {
-  require share_white(source, target)
+proof fn row_is_volume_of_white(
+  from: [Vector; 3],
+  to: [Vector; 3],
+  a: Vector,
+  b: Vector,
+  c: Vector,
+) {
+  require sums_are_parallel(from, to)
   require every axis in 0..3 {
-    white_light(target.lights, axis) == a[axis].value() + b[axis].value() + c[axis].value()
+    white_light(to, axis) == a[axis].value() + b[axis].value() + c[axis].value()
   }
 
-  claim (
-    volume(source.lights[0], b, c) + volume(source.lights[1], b, c) + volume(source.lights[2], b, c)
-  ) * white_light(target.lights, 1) == volume(a, b, c) * white_light(source.lights, 1)
+  claim (volume(from[0], b, c) + volume(from[1], b, c) + volume(from[2], b, c)) * white_light(to, 1)
+    == volume(a, b, c) * white_light(from, 1)
 
-  source_y = white_light(source.lights, 1)
-  target_y = white_light(target.lights, 1)
+  source_y = white_light(from, 1)
+  target_y = white_light(to, 1)
   multiply_both_sides(
-    white_light(source.lights, 0) * target_y,
+    white_light(from, 0) * target_y,
     (a[0].value() + b[0].value() + c[0].value()) * source_y,
     b[1].value() * c[2].value() - b[2].value() * c[1].value(),
   )
   multiply_both_sides(
-    white_light(source.lights, 1) * target_y,
+    white_light(from, 1) * target_y,
     (a[1].value() + b[1].value() + c[1].value()) * source_y,
     b[2].value() * c[0].value() - b[0].value() * c[2].value(),
   )
   multiply_both_sides(
-    white_light(source.lights, 2) * target_y,
+    white_light(from, 2) * target_y,
     (a[2].value() + b[2].value() + c[2].value()) * source_y,
     b[0].value() * c[1].value() - b[1].value() * c[0].value(),
   )
 }
 
-proof fn white_is_kept(matrix: Matrix, source: Panel, target: Panel) {
-  require is_cramers(matrix, source, target), share_white(source, target)
-  claim rows_add_up_to_one(matrix)
+proof fn white_is_kept(matrix: Matrix, from: [Vector; 3], to: [Vector; 3]) {
+  require is_cramers(matrix, from, to), sums_are_parallel(from, to)
+  claim every row in matrix.rows {
+    vector.total(row) * white_light(to, 1) == matrix.denominator.value() * white_light(from, 1)
+  }
 
-  [red, green, blue] = target.lights
-  row_is_volume_of_white(source, target, red, green, blue)
-  row_is_volume_of_white(source, target, green, blue, red)
-  row_is_volume_of_white(source, target, blue, red, green)
-  prove every light in source.lights {
+  [red, green, blue] = to
+  prove every light in from {
     volume(red, light, blue) == volume(light, blue, red)
       and volume(red, green, light) == volume(light, red, green)
   }
 
   prove volume(green, blue, red) == volume(red, green, blue)
     and volume(blue, red, green) == volume(red, green, blue)
-  prove vector.total(matrix.rows[0]) == matrix.denominator.value()
-  prove vector.total(matrix.rows[1]) == matrix.denominator.value()
-  prove vector.total(matrix.rows[2]) == matrix.denominator.value()
+  sign = if volume(red, green, blue) > 0 { 1 } else { -1 }
+  sign_keeps_sum(matrix.rows[0], matrix.denominator, sign, from, to, red, green, blue)
+  sign_keeps_sum(matrix.rows[1], matrix.denominator, sign, from, to, green, blue, red)
+  sign_keeps_sum(matrix.rows[2], matrix.denominator, sign, from, to, blue, red, green)
+}
+
+proof fn sign_keeps_sum(
+  row: Vector,
+  denominator: Integer,
+  sign: Int,
+  from: [Vector; 3],
+  to: [Vector; 3],
+  a: Vector,
+  b: Vector,
+  c: Vector,
+) {
+  require sums_are_parallel(from, to), denominator.value() == volume(a, b, c) * sign
+  require every axis in 0..3 {
+    white_light(to, axis) == a[axis].value() + b[axis].value() + c[axis].value()
+  }
+
+  require every at in 0..3 { row[at].value() == volume(from[at], b, c) * sign }
+  claim vector.total(row) * white_light(to, 1) == denominator.value() * white_light(from, 1)
+
+  row_is_volume_of_white(from, to, a, b, c)
+  volumes = volume(from[0], b, c) + volume(from[1], b, c) + volume(from[2], b, c)
+  multiply_both_sides(volumes * white_light(to, 1), volume(a, b, c) * white_light(from, 1), sign)
+  multiply_both_sides(vector.total(row), volumes * sign, white_light(to, 1))
 }
 
 pub proof fn same_point_is_shared(source: Panel, target: Panel, a: Point, b: Point) {
