@@ -40,6 +40,7 @@ table edge_name(opposite: Axis) -> Str {
 pub type Panel { pub readonly lights: [Vector; 3] }
   claim volume(@lights[0], @lights[1], @lights[2]) != 0
   claim white_light(@lights, 1) > 0
+  claim every light in @lights { vector.total(light) > 0 }
 
 // The X, Y or Z of the three primaries together.
 pub spec fn white_light(lights: [Vector; 3], axis: Axis) -> Int {

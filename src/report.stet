@@ -19,6 +19,7 @@ pub fn text(plan: Plan, target: Panel, chosen: Coefficients, bits: Size, input_b
   // The words take these for granted.
   proved require coefficients.is_rounding_of(chosen, plan.exact),
     coefficients.fits_word(chosen, bits)
+  proved require if plan.treatment is :fitted(_) { whites.white_just_fits(plan.exact) }
 
   exact = plan.exact
   sections = [
@@ -36,6 +37,9 @@ pub fn text(plan: Plan, target: Panel, chosen: Coefficients, bits: Size, input_b
 
 // This includes the blank line after it, since a shared white gets neither.
 fn whites_section(plan: Plan, target: Panel, chosen: Coefficients) -> Text {
+  proved require coefficients.is_rounding_of(chosen, plan.exact)
+  proved require if plan.treatment is :fitted(_) { whites.white_just_fits(plan.exact) }
+
   match plan.treatment {
     :shared => ""
     :kept => "The whites differ: kept\n"
@@ -43,6 +47,7 @@ fn whites_section(plan: Plan, target: Panel, chosen: Coefficients) -> Text {
     :adapted => "The whites differ: adapted\n"
       + "  The source's white becomes the target's, by the Bradford transform.\n\n"
     :fitted(factor) => {
+      proof whites.rounded_white_just_fits(chosen, plan.exact)
       (x, y) = whites.integer_white(chosen, target)
       "The whites differ: fitted\n"
         + "  Colors keep their coordinates, at {factor.to_fixed(6)} times the brightness.\n"
