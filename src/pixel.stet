@@ -5,6 +5,7 @@ import ./coefficients { Coefficients }
 import ./conversion
 import ./panel { Measurements, Panel }
 import ./vector { Axis, Vector }
+import ./whites
 import ./word { WordSize }
 
 pub spec fn weighted_sum(row: Vector, input: Vector) -> Int {
@@ -50,6 +51,40 @@ pub proof fn gray_stays_gray(
   }
 }
 
+// With `adapt`, every gray comes out as it went in, whatever the two whites are.
+pub proof fn adapted_gray_stays_gray(source: Panel, target: Panel, bits: WordSize, level: Integer) {
+  claim if whites.plan(source, target, :adapt) returns plan
+      and coefficients.choose(plan.exact, bits) returns chosen {
+    leaves_gray_unchanged(chosen, level)
+  }
+
+  if whites.plan(source, target, :adapt) returns plan
+      and coefficients.choose(plan.exact, bits) returns chosen {
+    level_is_kept(chosen, level)
+  }
+}
+
+// With `fit`, no gray is clipped: each output is from 0 to the gray's own level.
+pub proof fn fitted_gray_is_not_clipped(
+  source: Panel,
+  target: Panel,
+  bits: WordSize,
+  level: Integer,
+  channel: Axis,
+) {
+  require level.value() >= 0
+  claim if whites.plan(source, target, :fit) returns plan
+      and coefficients.choose(plan.exact, bits) returns chosen {
+    0 <= output(chosen, channel, [level, level, level]) <= level.value()
+  }
+
+  if whites.plan(source, target, :fit) returns plan
+      and coefficients.choose(plan.exact, bits) returns chosen {
+    whites.rounded_white_just_fits(chosen, plan.exact)
+    level_is_not_passed(chosen, channel, level)
+  }
+}
+
 // The rows' sums settle it both ways, since a gray of 2^shift comes out as those sums.
 pub proof fn sums_decide_gray(chosen: Coefficients, one: Integer) {
   require one.value() == power(2, chosen.shift)
@@ -81,4 +116,13 @@ proof fn level_is_kept(chosen: Coefficients, level: Integer) {
   } by {
     prove weighted_sum(chosen.rows[channel], [level, level, level]) == level.value() * one
   }
+}
+
+proof fn level_is_not_passed(chosen: Coefficients, channel: Axis, level: Integer) {
+  require level.value() >= 0, 0 <= vector.total(chosen.rows[channel]) <= power(2, chosen.shift)
+  claim 0 <= output(chosen, channel, [level, level, level]) <= level.value()
+
+  sum = weighted_sum(chosen.rows[channel], [level, level, level])
+  prove sum == vector.total(chosen.rows[channel]) * level.value()
+  prove 0 <= sum <= level.value() * power(2, chosen.shift)
 }

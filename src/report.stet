@@ -15,6 +15,7 @@ import ./word { WordSize }
 
 pub fn text(plan: Plan, target: Panel, chosen: Coefficients, bits: Size, input_bits: Size) -> Text {
   claim terminates
+  claim result.starts_with("The whites differ: ") == (plan.treatment is not :shared)
 
   // The words take these for granted.
   proved require coefficients.is_rounding_of(chosen, plan.exact),
@@ -39,6 +40,12 @@ pub fn text(plan: Plan, target: Panel, chosen: Coefficients, bits: Size, input_b
 fn whites_section(plan: Plan, target: Panel, chosen: Coefficients) -> Text {
   proved require coefficients.is_rounding_of(chosen, plan.exact)
   proved require if plan.treatment is :fitted(_) { whites.white_just_fits(plan.exact) }
+  claim match plan.treatment {
+    :shared => result == ""
+    :kept => result.starts_with("The whites differ: kept\n")
+    :adapted => result.starts_with("The whites differ: adapted\n")
+    :fitted(_) => result.starts_with("The whites differ: fitted\n")
+  }
 
   match plan.treatment {
     :shared => ""

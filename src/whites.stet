@@ -189,3 +189,18 @@ pub fn integer_white(chosen: Coefficients, target: Panel) -> (Fraction, Fraction
   )
   (Fraction { numerator: light[0], denominator }, Fraction { numerator: light[1], denominator })
 }
+
+// From the measurements to the plan: the whites count as shared just if they have equal values.
+pub proof fn only_equal_whites_are_shared(source: Measurements, target: Measurements) {
+  claim if Panel(source) returns from and Panel(target) returns to {
+    share_white(from, to) == panel.is_same_point(source.white, target.white)
+  }
+
+  if Panel(source) returns from and Panel(target) returns to {
+    if share_white(from, to) {
+      conversion.shared_is_same_point(from, to, source.white, target.white)
+    } else if panel.is_same_point(source.white, target.white) {
+      conversion.same_point_is_shared(from, to, source.white, target.white)
+    }
+  }
+}

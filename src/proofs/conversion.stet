@@ -178,3 +178,32 @@ proof fn same_ratio(x: Int, y: Int, whole: Int, other_x: Int, other_y: Int, othe
   require whole > 0, x * other_whole == other_x * whole, y * other_whole == other_y * whole
   claim x * other_y == other_x * y
 }
+
+// The converse, so whites that differ at all are never taken for a shared one.
+pub proof fn shared_is_same_point(source: Panel, target: Panel, a: Point, b: Point) {
+  require has_white(source, a), has_white(target, b), share_white(source, target)
+  claim is_same_point(a, b)
+
+  (sx, sy, sz) =
+    (white_light(source.lights, 0), white_light(source.lights, 1), white_light(source.lights, 2))
+  (tx, ty, tz) =
+    (white_light(target.lights, 0), white_light(target.lights, 1), white_light(target.lights, 2))
+  prove (sx + sy + sz) * ty == (tx + ty + tz) * sy
+  same_ratio(sx, sx + sy + sz, sy, tx, tx + ty + tz, ty)
+  same_coordinate(sx, sx + sy + sz, tx, tx + ty + tz, a.x, b.x)
+  same_coordinate(sy, sx + sy + sz, ty, tx + ty + tz, a.y, b.y)
+}
+
+proof fn same_coordinate(
+  part: Int,
+  whole: Int,
+  other_part: Int,
+  other_whole: Int,
+  a: Fraction,
+  b: Fraction,
+) {
+  require whole > 0, other_whole > 0, part * other_whole == other_part * whole
+  require part * a.denominator.value() == a.numerator.value() * whole
+  require other_part * b.denominator.value() == b.numerator.value() * other_whole
+  claim b.numerator.value() * a.denominator.value() == a.numerator.value() * b.denominator.value()
+}
