@@ -3,7 +3,7 @@ part proofs/panel
 
 import big { Integer }
 import ./fraction { Fraction }
-import ./vector { Axis, Vector, is_negative, volume }
+import ./vector { Axis, Values, Vector, is_negative, volume }
 
 pub const channel_names: [Str; 3] = ["red", "green", "blue"]
 

@@ -31,6 +31,17 @@ pub spec fn volume(a: Vector, b: Vector, c: Vector) -> Int {
     - a[0].value() * c[1].value() * b[2].value()
 }
 
+// The same, for vectors that only claims have.
+pub spec fn Values.volume(self, b: Values, c: Values) -> Int {
+  @first * (b.second * c.third - b.third * c.second)
+    + @second * (b.third * c.first - b.first * c.third)
+    + @third * (b.first * c.second - b.second * c.first)
+}
+
+pub spec fn Values.times(self, factor: Int) -> Values {
+  Values { first: @first * factor, second: @second * factor, third: @third * factor }
+}
+
 // One part of the sum of the columns, each times its weight.
 pub spec fn mixed(columns: [Vector; 3], weights: Vector, axis: Axis) -> Int {
   columns[0][axis].value() * weights[0].value()

@@ -7,7 +7,7 @@ import ./coefficients { Coefficients }
 import ./conversion { Matrix, converted_light, share_white }
 import ./fraction { Fraction }
 import ./panel { Measurements, Panel, white_light }
-import ./vector { Axis, Vector, is_negative, larger, total, volume }
+import ./vector { Axis, Values, Vector, is_negative, larger, total, volume }
 
 pub type Choice = keep | adapt | fit
 
@@ -202,5 +202,21 @@ pub proof fn only_equal_whites_are_shared(source: Measurements, target: Measurem
     } else if panel.is_same_point(source.white, target.white) {
       conversion.same_point_is_shared(from, to, source.white, target.white)
     }
+  }
+}
+
+// From the measurements to the refusal: white needs a negative drive just if it's beyond an edge.
+pub proof fn only_a_white_outside_is_refused(source: Measurements, target: Measurements) {
+  claim if Panel(source) returns from and Panel(target) returns to {
+    needs_negative_drive(conversion.between(from, to)) == any edge in 0..3 {
+      panel.white_side(Measurements { ..target, white: source.white }, edge) < 0
+    }
+  }
+
+  if Panel(source) returns from and Panel(target) returns to {
+    sums_follow_sides(conversion.between(from, to), from, to, Measurements {
+      ..target,
+      white: source.white,
+    })
   }
 }

@@ -45,3 +45,69 @@ proof fn scaling_keeps_volume(lights: [Vector; 3], directions: [Vector; 3], shar
   prove volume(lights[0], lights[1], lights[2])
     == factor * volume(directions[0], directions[1], directions[2])
 }
+
+// Three lights span a volume on the side that their coordinates turn to.
+pub proof fn volume_has_sign_of_turn(
+  u: Values,
+  v: Values,
+  w: Values,
+  a: Point,
+  b: Point,
+  c: Point,
+) {
+  require is_at(u.first, u.second, u.third, a),
+    is_at(v.first, v.second, v.third, b),
+    is_at(w.first, w.second, w.third, c)
+  claim (u.volume(v, w) > 0) == (turn(a, b, c) > 0) and (u.volume(v, w) < 0) == (turn(a, b, c) < 0)
+
+  light_follows_direction(u, a)
+  light_follows_direction(v, b)
+  light_follows_direction(w, c)
+  scaling_keeps_sign(u, v, w, both_denominators(a), both_denominators(b), both_denominators(c))
+  scaling_keeps_sign(
+    direction_values(a),
+    direction_values(b),
+    direction_values(c),
+    amount(u),
+    amount(v),
+    amount(w),
+  )
+  prove direction_values(a).volume(direction_values(b), direction_values(c)) == turn(a, b, c)
+}
+
+spec fn both_denominators(point: Point) -> Int {
+  point.x.denominator.value() * point.y.denominator.value()
+}
+
+spec fn amount(light: Values) -> Int { light.first + light.second + light.third }
+
+spec fn direction_values(point: Point) -> Values {
+  x = point.x.numerator.value() * point.y.denominator.value()
+  y = point.y.numerator.value() * point.x.denominator.value()
+  Values { first: x, second: y, third: both_denominators(point) - x - y }
+}
+
+proof fn light_follows_direction(light: Values, point: Point) {
+  require is_at(light.first, light.second, light.third, point)
+  claim light.times(both_denominators(point)) == direction_values(point).times(amount(light))
+
+  multiply_both_sides(
+    light.first * point.x.denominator.value(),
+    point.x.numerator.value() * amount(light),
+    point.y.denominator.value(),
+  )
+  multiply_both_sides(
+    light.second * point.y.denominator.value(),
+    point.y.numerator.value() * amount(light),
+    point.x.denominator.value(),
+  )
+}
+
+proof fn scaling_keeps_sign(u: Values, v: Values, w: Values, p: Int, q: Int, r: Int) {
+  require p > 0, q > 0, r > 0
+  claim (u.times(p).volume(v.times(q), w.times(r)) > 0) == (u.volume(v, w) > 0)
+  claim (u.times(p).volume(v.times(q), w.times(r)) < 0) == (u.volume(v, w) < 0)
+
+  prove p * q * r > 0
+  prove u.times(p).volume(v.times(q), w.times(r)) == p * q * r * u.volume(v, w)
+}

@@ -68,3 +68,84 @@ proof fn nearest_sum_fits(sum: Int, numerator: Int, denominator: Int, one: Int) 
   claim 0 <= sum <= one
   claim if numerator == denominator { sum == one }
 }
+
+proof fn sums_follow_sides(kept: Matrix, source: Panel, target: Panel, measured: Measurements) {
+  require keeps_all_light(kept, source, target), panel.has_white(source, measured.white)
+  require every at, light in target.lights {
+    panel.is_at(light[0].value(), light[1].value(), light[2].value(), measured.primaries[at])
+  }
+
+  claim every edge in 0..3 {
+    (total(kept.rows[edge]) < 0) == (panel.white_side(measured, edge) < 0)
+  }
+
+  [red, green, blue] = measured.primaries
+  (r, g, b) = (
+    vector.values(target.lights[0]),
+    vector.values(target.lights[1]),
+    vector.values(target.lights[2]),
+  )
+  white = Values {
+    first: white_light(source.lights, 0),
+    second: white_light(source.lights, 1),
+    third: white_light(source.lights, 2),
+  }
+
+  panel.volume_has_sign_of_turn(r, g, b, red, green, blue)
+  panel.volume_has_sign_of_turn(white, g, b, measured.white, green, blue)
+  panel.volume_has_sign_of_turn(r, white, b, red, measured.white, blue)
+  panel.volume_has_sign_of_turn(r, g, white, red, green, measured.white)
+
+  white_is_mixed(kept, source, target, 0)
+  white_is_mixed(kept, source, target, 1)
+  white_is_mixed(kept, source, target, 2)
+  (p, q, s) = (total(kept.rows[0]), total(kept.rows[1]), total(kept.rows[2]))
+  scale = white_light(target.lights, 1) * kept.denominator.value()
+  prove r.volume(g, b) == volume(target.lights[0], target.lights[1], target.lights[2])
+  prove g.volume(b, r) == r.volume(g, b) and b.volume(r, g) == r.volume(g, b)
+  prove r.volume(white, b) == white.volume(b, r) and r.volume(g, white) == white.volume(r, g)
+  weight_follows_volume(white, scale, r, g, b, p, q, s)
+  weight_follows_volume(white, scale, g, b, r, q, s, p)
+  weight_follows_volume(white, scale, b, r, g, s, p, q)
+}
+
+// By Cramer's rule, a's weight is negative just if the white in its place flips the volume.
+proof fn weight_follows_volume(
+  white: Values,
+  scale: Int,
+  a: Values,
+  b: Values,
+  c: Values,
+  p: Int,
+  q: Int,
+  r: Int,
+) {
+  require scale > 0, white.second > 0, a.volume(b, c) != 0
+  require (a.first * p + b.first * q + c.first * r) * white.second == white.first * scale
+  require (a.second * p + b.second * q + c.second * r) * white.second == white.second * scale
+  require (a.third * p + b.third * q + c.third * r) * white.second == white.third * scale
+  claim (p < 0) == if a.volume(b, c) > 0 { white.volume(b, c) < 0 } else { white.volume(b, c) > 0 }
+
+  multiply_both_sides(
+    (a.first * p + b.first * q + c.first * r) * white.second,
+    white.first * scale,
+    b.second * c.third - b.third * c.second,
+  )
+  multiply_both_sides(
+    (a.second * p + b.second * q + c.second * r) * white.second,
+    white.second * scale,
+    b.third * c.first - b.first * c.third,
+  )
+  multiply_both_sides(
+    (a.third * p + b.third * q + c.third * r) * white.second,
+    white.third * scale,
+    b.first * c.second - b.second * c.first,
+  )
+  prove white.volume(b, c) * scale == a.volume(b, c) * p * white.second
+  signs_agree(white.volume(b, c), scale, a.volume(b, c), p, white.second)
+}
+
+proof fn signs_agree(side: Int, scale: Int, whole: Int, weight: Int, other_scale: Int) {
+  require scale > 0, other_scale > 0, whole != 0, side * scale == whole * weight * other_scale
+  claim (weight < 0) == if whole > 0 { side < 0 } else { side > 0 }
+}
