@@ -87,13 +87,10 @@ pub fn between(source: Panel, target: Panel) -> Matrix {
       light_is_adapted(matrix, from, to, source, target, primary, at)
     }
 
-    prove every at in 0..3 { white_light(from, at) == white_light(to, at) } by {
-      white_is_weighted(from, source, target, at)
-      white_is_weighted(to, target, source, at)
-    }
+    // Once they're weighted, the two whites are the same.
+    prove every at in 0..3 { white_light(from, at) == white_light(to, at) }
 
     white_is_weighted(to, target, source, 1)
-    prove white_light(to, 1) > 0
   }
 
   matrix

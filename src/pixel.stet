@@ -121,8 +121,4 @@ proof fn level_is_kept(chosen: Coefficients, level: Integer) {
 proof fn level_is_not_passed(chosen: Coefficients, channel: Axis, level: Integer) {
   require level.value() >= 0, 0 <= vector.total(chosen.rows[channel]) <= power(2, chosen.shift)
   claim 0 <= output(chosen, channel, [level, level, level]) <= level.value()
-
-  sum = weighted_sum(chosen.rows[channel], [level, level, level])
-  prove sum == vector.total(chosen.rows[channel]) * level.value()
-  prove 0 <= sum <= level.value() * power(2, chosen.shift)
 }

@@ -51,21 +51,6 @@ proof fn light_is_adapted(
   [red, green, blue] = target.lights
   weight = white_response(source, at)
   multiply_both_sides(
-    to[0][at].value(),
-    light_response(red, at) * weight,
-    matrix.rows[0][primary].value(),
-  )
-  multiply_both_sides(
-    to[1][at].value(),
-    light_response(green, at) * weight,
-    matrix.rows[1][primary].value(),
-  )
-  multiply_both_sides(
-    to[2][at].value(),
-    light_response(blue, at) * weight,
-    matrix.rows[2][primary].value(),
-  )
-  multiply_both_sides(
     response(
       at,
       converted_light(matrix, target, primary, 0),

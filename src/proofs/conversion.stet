@@ -115,8 +115,6 @@ proof fn white_is_kept(matrix: Matrix, from: [Vector; 3], to: [Vector; 3]) {
       and volume(red, green, light) == volume(light, red, green)
   }
 
-  prove volume(green, blue, red) == volume(red, green, blue)
-    and volume(blue, red, green) == volume(red, green, blue)
   sign = if volume(red, green, blue) > 0 { 1 } else { -1 }
   sign_keeps_sum(matrix.rows[0], matrix.denominator, sign, from, to, red, green, blue)
   sign_keeps_sum(matrix.rows[1], matrix.denominator, sign, from, to, green, blue, red)
@@ -143,7 +141,6 @@ proof fn sign_keeps_sum(
 
   row_is_volume_of_white(from, to, a, b, c)
   volumes = volume(from[0], b, c) + volume(from[1], b, c) + volume(from[2], b, c)
-  multiply_both_sides(volumes * white_light(to, 1), volume(a, b, c) * white_light(from, 1), sign)
   multiply_both_sides(vector.total(row), volumes * sign, white_light(to, 1))
 }
 
@@ -189,7 +186,6 @@ pub proof fn shared_is_same_point(source: Panel, target: Panel, a: Point, b: Poi
   (tx, ty, tz) =
     (white_light(target.lights, 0), white_light(target.lights, 1), white_light(target.lights, 2))
   prove (sx + sy + sz) * ty == (tx + ty + tz) * sy
-  same_ratio(sx, sx + sy + sz, sy, tx, tx + ty + tz, ty)
   same_coordinate(sx, sx + sy + sz, tx, tx + ty + tz, a.x, b.x)
   same_coordinate(sy, sx + sy + sz, ty, tx + ty + tz, a.y, b.y)
 }

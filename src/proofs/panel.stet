@@ -90,17 +90,6 @@ spec fn direction_values(point: Point) -> Values {
 proof fn light_follows_direction(light: Values, point: Point) {
   require is_at(light.first, light.second, light.third, point)
   claim light.times(both_denominators(point)) == direction_values(point).times(amount(light))
-
-  multiply_both_sides(
-    light.first * point.x.denominator.value(),
-    point.x.numerator.value() * amount(light),
-    point.y.denominator.value(),
-  )
-  multiply_both_sides(
-    light.second * point.y.denominator.value(),
-    point.y.numerator.value() * amount(light),
-    point.x.denominator.value(),
-  )
 }
 
 proof fn scaling_keeps_sign(u: Values, v: Values, w: Values, p: Int, q: Int, r: Int) {
@@ -108,6 +97,6 @@ proof fn scaling_keeps_sign(u: Values, v: Values, w: Values, p: Int, q: Int, r: 
   claim (u.times(p).volume(v.times(q), w.times(r)) > 0) == (u.volume(v, w) > 0)
   claim (u.times(p).volume(v.times(q), w.times(r)) < 0) == (u.volume(v, w) < 0)
 
-  prove p * q * r > 0
+  // The volume is only multiplied by the three factors.
   prove u.times(p).volume(v.times(q), w.times(r)) == p * q * r * u.volume(v, w)
 }

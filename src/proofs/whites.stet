@@ -102,8 +102,6 @@ proof fn sums_follow_sides(kept: Matrix, source: Panel, target: Panel, measured:
   (p, q, s) = (total(kept.rows[0]), total(kept.rows[1]), total(kept.rows[2]))
   scale = white_light(target.lights, 1) * kept.denominator.value()
   prove r.volume(g, b) == volume(target.lights[0], target.lights[1], target.lights[2])
-  prove g.volume(b, r) == r.volume(g, b) and b.volume(r, g) == r.volume(g, b)
-  prove r.volume(white, b) == white.volume(b, r) and r.volume(g, white) == white.volume(r, g)
   weight_follows_volume(white, scale, r, g, b, p, q, s)
   weight_follows_volume(white, scale, g, b, r, q, s, p)
   weight_follows_volume(white, scale, b, r, g, s, p, q)
@@ -126,6 +124,7 @@ proof fn weight_follows_volume(
   require (a.third * p + b.third * q + c.third * r) * white.second == white.third * scale
   claim (p < 0) == if a.volume(b, c) > 0 { white.volume(b, c) < 0 } else { white.volume(b, c) > 0 }
 
+  // A volume is linear in the white's three parts, and b and c add nothing to it.
   multiply_both_sides(
     (a.first * p + b.first * q + c.first * r) * white.second,
     white.first * scale,
@@ -142,10 +141,4 @@ proof fn weight_follows_volume(
     b.first * c.second - b.second * c.first,
   )
   prove white.volume(b, c) * scale == a.volume(b, c) * p * white.second
-  signs_agree(white.volume(b, c), scale, a.volume(b, c), p, white.second)
-}
-
-proof fn signs_agree(side: Int, scale: Int, whole: Int, weight: Int, other_scale: Int) {
-  require scale > 0, other_scale > 0, whole != 0, side * scale == whole * weight * other_scale
-  claim (weight < 0) == if whole > 0 { side < 0 } else { side > 0 }
 }
