@@ -50,6 +50,46 @@ coefficient, sign included. `--input-bits` is the size of an unsigned input, and
 The `>>` is an arithmetic shift, which rounds down. Errors are measured before any clipping, in
 codes on the inputs' scale.
 
+## When the whites differ
+
+A measured panel almost never has the source's white. `--white` says what to do then, and the
+report begins by saying what was done. The rest of it is about the matrix that results. If the
+whites have equal values, the choice changes nothing.
+
+**`--white keep`** is the default. Use it when every color has to keep both its coordinates and its
+brightness, and you can accept that the brightest grays may clip and change tint. Here, white needs
+green 4.856% above full:
+
+    out/keepgray panels/dci-p3.txt panels/bt709.txt --bits 12 --white keep
+
+    The whites differ: kept
+      Colors keep their coordinates. See --white for the other choices.
+
+**`--white adapt`** makes the source's white come out as the target's, by the linear Bradford
+transform. Use it when gray should be the panel's own, at full brightness. Every gray comes out
+exactly as it went in, and the other colors' coordinates move with the white. A white is refused if
+one of its three Bradford responses isn't above 0, which takes a strongly colored one.
+
+    out/keepgray panels/dci-p3.txt panels/bt709.txt --bits 12 --white adapt
+
+    The whites differ: adapted
+      The source's white becomes the target's, by the Bradford transform.
+
+**`--white fit`** keeps every color's coordinates, and changes the brightness so that the source's
+white just fits. Use it when the panel has to measure as the source does, and can spare some light.
+No gray is clipped, though other colors may be. It nearly always dims, but with imaginary primaries
+it may brighten. A source's white that's outside the target's triangle is refused, and one on an
+edge is taken.
+
+    out/keepgray panels/dci-p3.txt panels/bt709.txt --bits 12 --white fit
+
+    The whites differ: fitted
+      Colors keep their coordinates, at 0.953693 times the brightness.
+      The integer matrix puts white at x 0.313946, y 0.350947.
+
+That x and y are what a calibrator would measure, with each channel driven in proportion to its
+integer row's sum.
+
 ## A panel's file
 
 Give the CIE 1931 x and y of each color, in any order. A number is a decimal or a fraction such as
@@ -68,13 +108,15 @@ your numbers.
 
 A file, or a pipe, may have 65536 bytes, comments and all. A longer one is refused at once.
 
-The exit code is 1 if a panel is refused or the word is too small for the coefficients, 2 for a bad
-command line or a file that can't be read, is too large or has a mistake, and 3 if the report
-couldn't be written. A pipe that's closed early ends the command quietly, with 141.
+The exit code is 1 if a panel is refused, a white can't be adapted or fitted, or the word is too
+small for the coefficients. It's 2 for a bad command line or a file that can't be read, is too large
+or has a mistake, and 3 if the report couldn't be written. A pipe that's closed early ends the
+command quietly, with 141.
 
 ## What's proved
 
-These hold for all coordinates from -2 to 2, and all word sizes from 1 to 4096.
+These hold for all coordinates from -2 to 2, all word sizes from 1 to 4096, and each choice of
+`--white` unless one is named.
 
 **Reading**
 - A number gets exactly the value that it's written with. Every decimal and fraction is accepted as
@@ -85,8 +127,22 @@ These hold for all coordinates from -2 to 2, and all word sizes from 1 to 4096.
 - A panel is refused exactly when its primaries lie on one line, its white isn't strictly inside
   their triangle, or its white's y isn't above 0. The reason that's chosen is true.
 
+**The whites**
+- Two whites count as shared exactly when their coordinates have equal values. No choice then
+  refuses them, and all three give the same exact matrix.
+- With `keep` or a shared white, the exact matrix makes the target give off the same light as the
+  source. `keep` refuses no white.
+- With `adapt`, whites that differ are refused exactly when one has a Bradford response of 0 or
+  less, and the source is blamed if it has. Otherwise the target's light has the source light's
+  responses, each times the target white's and over the source white's.
+- With `adapt`, every gray comes out exactly as it went in, on all three outputs.
+- With `fit`, whites that differ are refused exactly when the source's is outside the target's
+  triangle. Otherwise the target's light is the source's times the factor that's found, so every
+  color keeps its coordinates, and the largest row of the exact matrix adds up to just 1.
+- With `fit`, each output for a gray is from 0 to that gray's level. The x and y that are found are
+  exactly those of the target's light, when it's driven by the integer rows' sums.
+
 **The matrices**
-- Under the exact matrix, the target gives off the same light as the source.
 - Every coefficient fits the word, and is less than one step from its exact value. Each row has the
   nearest sum to the exact one, no other row with that sum is closer, and ties go to the left.
 - The shift is the largest at which the rounded rows fit. A word is refused only if no shift fits,
@@ -94,6 +150,7 @@ These hold for all coordinates from -2 to 2, and all word sizes from 1 to 4096.
 - When two panels share a white, every gray comes out exactly as it went in, on all three outputs.
 
 **The report**
+- It begins "The whites differ" just when they do. That part's heading names the choice.
 - Its part on gray begins "Gray: exact" just when every gray comes out unchanged, and so always for
   a shared white.
 - No output for a valid input is further from the exact one than the figure that follows "at most".
@@ -131,20 +188,22 @@ Either would stop the command with a panic, before it prints anything.
 
 ## What's only tested
 
-- That the command gives each step the right panel and sizes, prints every part of the report, and
-  exits with the right code.
+- That the command gives each step the right panel, sizes and choice, prints every part of the
+  report, and exits with the right code.
+- That the files are judged first, then the whites, and then the word, and that a refusal names the
+  right file.
 - That a file of just 65536 bytes is accepted, and that a longer or endless one is refused at once.
 - That the command takes just the sizes from 1 to 4096, and that the largest words and files don't
   run it out of memory.
 - Splitting a file into lines, that a good file is accepted, and which mistake is reported in a bad
   one.
 - The report's other words and its layout: each entry's place in its table, the formula for `out`,
-  the lines under the headings, the list of colors with its percentages, and the words of a refusal,
-  such as an edge's name.
+  the lines under the headings, such as those with `fit`'s factor, x and y, the list of colors with
+  its percentages, and the words of a refusal, such as an edge's name.
 - Which channels are on in each named color, that fractions are in lowest terms, and that a figure
   has just four digits.
 
-The tests use the matrices in ITU-R BT.2087, BT.2407 and CSS Color 4, and brute force over small
-inputs. test/model.py checks the printed report for 1,500 random pairs of panels against a separate
-model in Python. test/large.sh runs words of 4096 bits, and files that long coordinates fill to
-65536 bytes.
+The tests use the matrices in ITU-R BT.2087, BT.2407 and CSS Color 4, a row of Lindbloom's adapted
+sRGB matrix, and brute force over small inputs. test/model.py checks the printed report for 1,500
+random pairs of panels, with each choice, against a separate model in Python. test/large.sh and
+test/large_whites.sh run words of 4096 bits, and files that long coordinates fill to 65536 bytes.

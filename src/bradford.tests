@@ -1,6 +1,6 @@
 import ./samples { panel_of }
 
-test "BT.709 to XYZ with a D50 white is the matrix that Lindbloom gives for sRGB" {
+test "BT.709 to XYZ with a D50 white has the Y row that Lindbloom gives for sRGB" {
   // His whites are the XYZ 0.95047 1 1.08883 and 0.96422 1 0.82521.
   source = panel_of("0.64 0.33  0.30 0.60  0.15 0.06  95047/303930 100000/303930")
   target = panel_of("1 0  0 1  0 0  96422/278943 100000/278943")
