@@ -1,7 +1,18 @@
 # Notes
 
 ## Open questions
-None.
+**What should `--shift` do when holding a coefficient would spoil gray?** Its ticket says to hold
+any that's too large, but doesn't name rules 2, 12 and 13, which holding can break. BT.2020 to
+BT.709 at `--bits 12 --shift 11` would have rows that add up to 694, 1775 and 1804, so gray would
+turn cyan though the white is shared. The rules win for now, and just those runs are refused:
+- With a shared white or `adapt`, if a held row doesn't add up to 2^shift.
+- With `fit`, if a held row adds up to less than 0 or more than 2^shift.
+
+Like "Gray: exact", this goes by the rows' sums, and so by grays of every size, whatever
+`--input-bits` is. A panel converted to itself at `--bits 12 --shift 11` is therefore refused too.
+Its rows of 2047 would tint nothing, but would dim the grays above 1024, which rules 12 and 14
+forbid. The owner could instead let these reports out with a warning, or have the rest of a row make
+up for what's held.
 
 ## Rules that must always hold
 1. With `--white keep`, or a shared white, the exact matrix makes the target give off the same light
@@ -21,7 +32,9 @@ None.
 13. With `fit`, no gray is clipped: each output is from 0 to the gray's own level.
 14. When the whites have equal values, all three choices give the same answer, with no part on the
     whites and no refusal of them.
-15. With any choice, rules 3, 4, 5, 7 and 8 are true of the matrices that are printed.
+15. With any choice and any shift, rules 3, 4, 5, 7 and 8 are true of the matrices that are printed,
+    held or not.
+16. A report made with `--shift N` has just that shift.
 
 ## Other rules
 - With `keep`, which is the default, both whites count as equally bright, and gray keeps the
@@ -40,11 +53,17 @@ None.
   cyan, magenta and white. Every other source color is a mix of these and black.
 - The worst error is a bound, which allows half a code for the rounding of any shift. So "at most
   0.5" may stand for a panel converted to itself, though no output is off at all.
-- All nine coefficients share one shift, which is the largest at which they all fit. It's never
-  negative, so a word that can't hold them at a shift of 0 is refused, with the size that would do,
-  even if that's above 4096.
-- A row's sum is the nearest whole number to the exact sum, and the larger in a tie. The numbers
-  that would lose the most by rounding down are rounded up, and the leftmost first in a tie.
+- All nine coefficients share one shift. Without `--shift`, it's the largest at which they all fit.
+  It's never negative, so a word that can't hold them at a shift of 0 is refused, with the size that
+  would do, even if that's above 4096, and even with `--shift`.
+- A rounded row's sum is the nearest whole number to the exact sum, and the larger in a tie. The
+  numbers that would lose the most by rounding down are rounded up, and the leftmost first in a tie.
+- With `--shift`, a rounded number that doesn't fit is held at the nearer end of the word's range,
+  and the rest of its row is left as it was rounded.
+- A shift that's refused for gray's sake is told the word size at which nothing would be held, even
+  if that's above 4096.
+- With `fit`, held rows may all add up to 0. The report then says that white comes out black, in
+  place of its x and y.
 - The accumulator is always signed, even if no sum is negative, and has room for the half that's
   added before the shift.
 - Errors and percentages are rounded up to four significant digits, so that none is understated or
@@ -55,5 +74,5 @@ None.
 - A panel's file has each of the four colors exactly once, in upper or lower case. A number has no
   exponent and no decimal comma.
 - A file that's too large is refused for that, whatever mistakes it holds.
-- Both files are judged first, then the whites, and then the word. If both panels or both whites are
-  at fault, only the source is reported. A refusal prints no part of the report.
+- Both files are judged first, then the whites, then the word, and then the shift. If both panels or
+  both whites are at fault, only the source is reported. A refusal prints no part of the report.
