@@ -133,7 +133,7 @@ fn row_length(row: Vector) -> Size {
   )
 }
 
-fn round_at(exact: Matrix, shift: Size) -> Coefficients {
+pub fn round_at(exact: Matrix, shift: Size) -> Coefficients {
   claim result.shift == shift and is_rounding_of(result, exact)
   claim if rows_add_up_to_one(exact) { keeps_gray(result) }
 
@@ -157,7 +157,7 @@ fn round_row(exact: Matrix, at: vector.Axis, shift: Size) -> Vector {
 }
 
 // The size of the smallest word that holds all nine.
-fn word_size(chosen: Coefficients) -> Size {
+pub fn word_size(chosen: Coefficients) -> Size {
   claim every bits: Int { fits_word(chosen, bits) == (bits >= result) }
 
   max(row_bits(chosen.rows[0]), max(row_bits(chosen.rows[1]), row_bits(chosen.rows[2])))

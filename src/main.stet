@@ -4,6 +4,7 @@ must only panic explicitly
 import cli
 import io
 import system
+import ./chip
 import ./coefficients
 import ./panel { Panel }
 import ./panel_file
@@ -23,6 +24,7 @@ data Options {
   target: cli.File,
   bits: WordSize,                // the size of a coefficient's word, sign included
   input_bits: WordSize?,         // the size of an unsigned input (default: the same as --bits)
+  shift: chip.Shift?,            // the shift that the chip has (default: the largest that fits)
   white: whites.Choice = :keep,  // what to do if the whites differ
 }
 
@@ -31,6 +33,7 @@ Options is cli.Cli {
   target as "TARGET",
   bits as "--bits N",
   input_bits as "--input-bits N",
+  shift as "--shift N",
   white as "--white CHOICE"
 }
 
@@ -72,10 +75,13 @@ fn run(options: Options) {
     fail Failure.refused(white_refusal_reason(refusal, options))
   }
 
-  chosen = coefficients.choose(plan.exact, options.bits) catch e {
-    fail Failure.refused(
-      "the coefficients need at least {e.needed_bits} bits, and --bits is {options.bits}"
-    )
+  chosen = chip.load(plan, options.bits, options.shift) catch e {
+    fail Failure.refused(match e {
+      coefficients.WordTooSmall(refusal) =>
+        "the coefficients need at least {refusal.needed_bits} bits, and --bits is {options.bits}"
+      chip.ShiftTooLarge(refusal) =>
+        "at a shift of {refusal.shift} the coefficients need {refusal.needed_bits} bits"
+    })
   }
 
   output = report.text(plan, target, chosen, options.bits, options.input_bits else options.bits)
@@ -89,17 +95,20 @@ fn report_error(exit_code: u8, message: Str) -> u8 {
   io.report(exit_code, "keepgray: {system.unquoted_line(message)}")
 }
 
-// cli leaves the range out of its message for a size that doesn't even fit in an Int.
-fn with_size_range(take error: cli.Error) -> cli.Error {
-  if error.reason is :invalid and "{error.name}" is "--bits" | "--input-bits" {
-    return cli.invalid("keepgray", "{error.name} must be 1 to {word.max_bits}")
-  }
+// cli leaves the range out of its message for a number that doesn't even fit in an Int.
+fn with_range(take error: cli.Error) -> cli.Error {
+  if error.reason is not :invalid { return error }
 
-  error
+  match "{error.name}" {
+    "--bits" | "--input-bits" =>
+      cli.invalid("keepgray", "{error.name} must be 1 to {word.max_bits}")
+    "--shift" => cli.invalid("keepgray", "--shift must be 0 to {chip.max_shift}")
+    else => error
+  }
 }
 
 fn main() -> u8 {
-  options = cli.read<Options>("keepgray") catch e { return cli.report(with_size_range(e)) }
+  options = cli.read<Options>("keepgray") catch e { return cli.report(with_range(e)) }
   run(options) catch failure {
     return match failure {
       :refused(message) => report_error(1, message)

@@ -13,6 +13,9 @@ const ruby_to_ruby: [u8] = embed "../test/ruby-to-ruby.out"
 const bt709_fitted_to_cool: [u8] = embed "../test/bt709-fitted-to-cool.out"
 const edge_fitted_to_bt709: [u8] = embed "../test/edge-fitted-to-bt709.out"
 const widest_inputs: [u8] = embed "../test/widest-inputs.out"
+const bt2020_to_bt709_shift_10: [u8] = embed "../test/bt2020-to-bt709-shift-10.out"
+const p3_adapted_to_bt709_shift_0: [u8] = embed "../test/p3-adapted-to-bt709-shift-0.out"
+const bt709_to_cool_shift_12: [u8] = embed "../test/bt709-to-cool-shift-12.out"
 
 // A measured television, which still needs a line for its white.
 const measured_primaries = "red 0.6712 0.3141\ngreen 0.2741 0.6533\nblue 0.1522 0.0531\n"
@@ -382,5 +385,50 @@ test "fit may brighten, if a primary is imaginary" with scenarios {
     expect run_command("from to --bits 12 --white fit").stdout.starts_with(
       "The whites differ: fitted\n  Colors keep their coordinates, at 1.600000 times the brightness.\n"
     )
+  })
+}
+
+test "a wired shift is used, though a larger one would fit" with scenarios {
+  with_tool(() => {
+    expect run_command("2020 709 --bits 14 --input-bits 10 --shift 10")
+      == CommandResult { stdout: bt2020_to_bt709_shift_10.utf8_lossy() }
+    expect run_command("p3 709 --bits 12 --input-bits 10 --white adapt --shift 0")
+      == CommandResult { stdout: p3_adapted_to_bt709_shift_0.utf8_lossy() }
+    expect run_command("709 cool --bits 16 --input-bits 10 --white keep --shift 12")
+      == CommandResult { stdout: bt709_to_cool_shift_12.utf8_lossy() }
+  })
+}
+
+test "a wired shift that the command would have picked changes nothing" with scenarios {
+  arguments = "p3 709 --bits 12 --white {each(whites.Choice.all).name}"
+  with_tool(() => {
+    expect run_command("{arguments} --shift 10") == run_command(arguments)
+  })
+}
+
+test "a word that's too small at every shift is refused at a wired one too" with scenarios {
+  with_tool(() => {
+    expect run_command("p3 709 --bits 1 --shift {each(0, 4, 4096)}")
+      == failure(1, "the coefficients need at least 2 bits, and --bits is 1")
+  })
+}
+
+test "a shift is taken just if it's from 0 to 4096" (drawn: i128) with scenarios {
+  shift = each(drawn, -1, 0, 4096, 4097, 1 << 63, -(1 << 64))
+  message = if 0 <= shift <= 4096 {
+    "gone: no such file or folder"
+  } else {
+    "--shift must be 0 to 4096 (see --help)"
+  }
+
+  scenarios.run(main, autostart: false, () => {
+    expect run_command("gone gone --bits 12 --shift {shift}") == failure(2, message)
+  })
+}
+
+test "a shift that isn't a whole number is a bad command line" with scenarios {
+  with_tool(() => {
+    expect run_command("2020 709 --bits 12 --shift {each("ten", "1.5")}")
+      == failure(2, "--shift has to be an integer (see --help)")
   })
 }

@@ -69,4 +69,5 @@ expect_exit 0 "$PROGRAM" --help
 expect_text out usage
 grep -q -- '^  --bits N .*(1 to 4096)' out
 grep -q -- '^  --input-bits N .*(1 to 4096)' out
+grep -q -- '^  --shift N .*(0 to 4096)' out
 grep -q -- '^  --white CHOICE .*(one of keep, adapt, fit) (keep by default)' out
