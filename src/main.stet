@@ -75,16 +75,17 @@ fn run(options: Options) {
     fail Failure.refused(white_refusal_reason(refusal, options))
   }
 
-  chosen = chip.load(plan, options.bits, options.shift) catch e {
+  load = chip.load(plan, options.bits, options.shift) catch e {
     fail Failure.refused(match e {
       coefficients.WordTooSmall(refusal) =>
         "the coefficients need at least {refusal.needed_bits} bits, and --bits is {options.bits}"
-      chip.ShiftTooLarge(refusal) =>
-        "at a shift of {refusal.shift} the coefficients need {refusal.needed_bits} bits"
+      chip.GraySpoiled(refusal) =>
+        "at a shift of {refusal.shift} the coefficients need {refusal.needed_bits} bits, "
+          + "and holding them to {options.bits} would {refusal.harm.name} gray"
     })
   }
 
-  output = report.text(plan, target, chosen, options.bits, options.input_bits else options.bits)
+  output = report.text(plan, target, load, options.bits, options.input_bits else options.bits)
   io.with_stdout(printer => printer(output)) catch e {
     fail Failure.write_failed("the output is incomplete: {e.text()}")
   }

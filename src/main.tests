@@ -16,6 +16,9 @@ const widest_inputs: [u8] = embed "../test/widest-inputs.out"
 const bt2020_to_bt709_shift_10: [u8] = embed "../test/bt2020-to-bt709-shift-10.out"
 const p3_adapted_to_bt709_shift_0: [u8] = embed "../test/p3-adapted-to-bt709-shift-0.out"
 const bt709_to_cool_shift_12: [u8] = embed "../test/bt709-to-cool-shift-12.out"
+const bt709_to_near_held: [u8] = embed "../test/bt709-to-near-held.out"
+const bt709_fitted_to_near_held: [u8] = embed "../test/bt709-fitted-to-near-held.out"
+const p3_to_bt709_held: [u8] = embed "../test/p3-to-bt709-held.out"
 
 // A measured television, which still needs a line for its white.
 const measured_primaries = "red 0.6712 0.3141\ngreen 0.2741 0.6533\nblue 0.1522 0.0531\n"
@@ -430,5 +433,72 @@ test "a shift that isn't a whole number is a bad command line" with scenarios {
   with_tool(() => {
     expect run_command("2020 709 --bits 12 --shift {each("ten", "1.5")}")
       == failure(2, "--shift has to be an integer (see --help)")
+  })
+}
+
+test "a coefficient that's too large is held, and the report is about what's printed"
+    with scenarios {
+  with_tool(() => {
+    write_file("near", "red 0.64 0.33\ngreen 0.3 0.6\nblue 0.15 0.06\nwhite 0.3128 0.3291\n")
+    expect run_command("709 near --bits 12 --input-bits 10 --shift 11")
+      == CommandResult { stdout: bt709_to_near_held.utf8_lossy() }
+    expect run_command("709 near --bits 12 --input-bits 10 --white fit --shift 11")
+      == CommandResult { stdout: bt709_fitted_to_near_held.utf8_lossy() }
+    expect run_command("p3 709 --bits 8 --input-bits 8 --shift 10")
+      == CommandResult { stdout: p3_to_bt709_held.utf8_lossy() }
+  })
+}
+
+test "a shift is refused if holding would change a gray that has to be kept" with scenarios {
+  arguments = each(
+    "2020 709 --white {each(whites.Choice.all).name}",
+    "709 709 --input-bits 10",
+    "p3 709 --white adapt",
+  )
+
+  with_tool(() => {
+    expect run_command("{arguments} --bits 12 --shift 11") == failure(
+      1,
+      "at a shift of 11 the coefficients need 13 bits, and holding them to 12 would change gray",
+    )
+    expect run_command("{arguments} --bits 13 --shift 11").stdout.contains("\nGray: exact\n")
+  })
+}
+
+test "a shared white's coefficients are held if their row keeps its sum" with scenarios {
+  with_tool(() => {
+    write_file("from", "red 0.8 0.2\ngreen 0.4 0.5\nblue -0.1 0.2\nwhite 0.3 0.3\n")
+    write_file("to", "red 0.7 0.4\ngreen 0.2 0.6\nblue 0.3 0\nwhite 0.3 0.3\n")
+    expect run_command("from to --bits 4 --shift 2").stdout.contains(
+      ">> 2\n  Held at 7 in place of 11: red out, red in\n"
+        + "  Held at -8 in place of -12: red out, blue in\n\nGray: exact\n"
+    )
+  })
+}
+
+test "with fit, a shift is refused if holding would clip gray at either end" with scenarios {
+  with_tool(() => {
+    // Red's row would be 127 -128 0.
+    expect run_command("p3 709 --bits 8 --white fit --shift 10") == failure(
+      1,
+      "at a shift of 10 the coefficients need 12 bits, and holding them to 8 would clip gray",
+    )
+
+    // Red's row would be 7 6 -8, where 4 stands for 1.
+    write_file("from", "red 0.7 0.1\ngreen 0.3 0.6\nblue 0.1 -0.1\nwhite 0.3 0.35\n")
+    write_file("to", "red 0.5 0.5\ngreen 0.2 0.8\nblue 0.3 0.2\nwhite 0.3 0.3\n")
+    expect run_command("from to --bits 4 --white fit --shift 2") == failure(
+      1,
+      "at a shift of 2 the coefficients need 5 bits, and holding them to 4 would clip gray",
+    )
+  })
+}
+
+test "with fit, held rows that all add up to 0 give white no coordinates" with scenarios {
+  with_tool(() => {
+    write_file("from", "red 0.8 0.4\ngreen 0.2 0.6\nblue 0.2 0.1\nwhite 0.3 0.35\n")
+    report = run_command("from 709 --bits 2 --white fit --shift 10").stdout
+    expect report.contains("\n  The integer matrix turns white to black, which has no x or y.\n\n")
+    expect report.contains("\n  The rows add up to 0, 0 and 0, where 1024 stands for 1.\n\n")
   })
 }

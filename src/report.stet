@@ -3,6 +3,7 @@ import big { Integer }
 import unicode
 import ./accumulator
 import ./accuracy
+import ./chip { Load }
 import ./coefficients { Coefficients }
 import ./conversion { Matrix }
 import ./fraction { Fraction }
@@ -13,21 +14,23 @@ import ./vector { Axis }
 import ./whites { Plan }
 import ./word { WordSize }
 
-pub fn text(plan: Plan, target: Panel, chosen: Coefficients, bits: Size, input_bits: Size) -> Text {
+pub fn text(plan: Plan, target: Panel, load: Load, bits: Size, input_bits: Size) -> Text {
   claim terminates
   claim result.starts_with("The whites differ: ") == (plan.treatment is not :shared)
 
   // The words take these for granted.
-  proved require coefficients.is_rounding_of(chosen, plan.exact),
-    coefficients.fits_word(chosen, bits)
+  proved require coefficients.is_rounding_of(load.rounded, plan.exact),
+    coefficients.fits_word(load.chosen, bits)
   proved require if plan.treatment is :fitted(_) { whites.white_just_fits(plan.exact) }
 
   exact = plan.exact
+  chosen = load.chosen
+  held = held_lines(load)
   sections = [
     exact_section(exact),
     decimal_section(exact),
-    integer_section(chosen, bits),
-    gray_section(chosen),
+    integer_section(chosen, bits) + held,
+    gray_section(chosen, is_any_held: not held.is_empty()),
     error_section(exact, chosen, input_bits),
     accumulator_section(chosen, input_bits),
     gamut_section(exact),
@@ -55,10 +58,14 @@ fn whites_section(plan: Plan, target: Panel, chosen: Coefficients) -> Text {
       + "  The source's white becomes the target's, by the Bradford transform.\n\n"
     :fitted(factor) => {
       proof whites.rounded_white_just_fits(chosen, plan.exact)
-      (x, y) = whites.integer_white(chosen, target)
+      white = match whites.integer_white(chosen, target) {
+        some((x, y)) => "puts white at x {x.to_fixed(6)}, y {y.to_fixed(6)}"
+        none => "turns white to black, which has no x or y"
+      }
+
       "The whites differ: fitted\n"
         + "  Colors keep their coordinates, at {factor.to_fixed(6)} times the brightness.\n"
-        + "  The integer matrix puts white at x {x.to_fixed(6)}, y {y.to_fixed(6)}.\n\n"
+        + "  The integer matrix {white}.\n\n"
     }
   }
 }
@@ -77,7 +84,22 @@ fn integer_section(chosen: Coefficients, bits: Size) -> Text {
     + "  out = (row's sum of coefficient * in, plus {chosen.half()}) >> {chosen.shift}\n"
 }
 
-fn gray_section(chosen: Coefficients) -> Text {
+fn held_lines(load: Load) -> Text {
+  var lines = ""
+  for row, output in channel_names {
+    for column, input in channel_names {
+      chosen = load.chosen.rows[row][column]
+      rounded = load.rounded.rows[row][column]
+      if chosen != rounded {
+        lines.add("  Held at {chosen} in place of {rounded}: {output} out, {input} in\n")
+      }
+    }
+  }
+
+  lines
+}
+
+fn gray_section(chosen: Coefficients, is_any_held: Bool) -> Text {
   claim result.starts_with("Gray: exact\n") == pixel.leaves_every_gray_unchanged(chosen)
 
   one = Integer.from_int(1).shl(chosen.shift)
@@ -89,7 +111,7 @@ fn gray_section(chosen: Coefficients) -> Text {
 
   "Gray: the whites differ\n"
     + "  The rows add up to {sums[0]}, {sums[1]} and {sums[2]}, where {one} stands for 1.\n"
-    + "  Each is the nearest sum to the source's white.\n"
+    + if is_any_held { "" } else { "  Each is the nearest sum to the source's white.\n" }
 }
 
 // From the measurements to the words: the report never says that a shared white differs.
@@ -102,7 +124,7 @@ pub proof fn shared_white_is_called_exact(
   claim if Panel(source) returns from
       and Panel(target) returns to
       and coefficients.choose(conversion.between(from, to), bits) returns chosen {
-    gray_section(chosen).starts_with("Gray: exact\n")
+    gray_section(chosen, is_any_held: false).starts_with("Gray: exact\n")
   }
 
   if Panel(source) returns from

@@ -129,7 +129,7 @@ fn fit(source: Panel, target: Panel) -> Plan {
   Plan { exact, treatment: :fitted(factor) }
 }
 
-fn row_sums(rows: [Vector; 3]) -> Vector {
+pub fn row_sums(rows: [Vector; 3]) -> Vector {
   claim every at in 0..3 { result[at].value() == total(rows[at]) }
 
   [vector.sum(rows[0]), vector.sum(rows[1]), vector.sum(rows[2])]
@@ -160,13 +160,19 @@ pub spec fn is_white_coordinate(
   value.equals(driven_light(rows, target, axis), whole)
 }
 
-// The x and y of the target's light, with each channel driven in proportion to its row's sum.
-pub fn integer_white(chosen: Coefficients, target: Panel) -> (Fraction, Fraction) {
-  proved require lights_gray(chosen)
-  claim is_white_coordinate(result.0, 0, chosen, target)
-    and is_white_coordinate(result.1, 1, chosen, target)
+// The x and y of the target's light, with each channel driven in proportion to its row's sum. Held
+// rows may all add up to 0, and black has no coordinates.
+pub fn integer_white(chosen: Coefficients, target: Panel) -> (Fraction, Fraction)? {
+  proved require every row in chosen.rows { total(row) >= 0 }
+  claim (result is not none) == lights_gray(chosen)
+  claim if result is some((x, y)) {
+    is_white_coordinate(x, 0, chosen, target) and is_white_coordinate(y, 1, chosen, target)
+  }
 
-  light = vector.mix(target.lights, row_sums(chosen.rows))
+  sums = row_sums(chosen.rows)
+  if sums.all(sum => sum.is_zero()) { return none }
+
+  light = vector.mix(target.lights, sums)
   denominator = vector.sum(light)
   proof gray_has_light(chosen, target)
   prove every axis in 0..3 {

@@ -1,6 +1,6 @@
 // Sizes of the words that hold coefficients, inputs and sums.
 import big { Integer, power }
-import ./vector { is_negative }
+import ./vector { is_negative, larger, smaller }
 
 pub const max_bits = 4096
 
@@ -23,6 +23,12 @@ pub fn signed_bits(number: Integer) -> Size {
   size.magnitude.bit_length() + 1
 }
 
+// The number if it fits, and otherwise the nearer end of the word's range.
+pub fn hold(number: Integer, bits: WordSize) -> Integer {
+  limit = Integer.from_int(1).shl(bits - 1)
+  larger(limit.neg(), smaller(number, limit.sub_int(1)))
+}
+
 test "the ends of a word's range fit, and the next numbers don't" {
   bits = each(1..=62)
   limit = 1 << (bits - 1)
@@ -30,4 +36,13 @@ test "the ends of a word's range fit, and the next numbers don't" {
   expect signed_bits(Integer.from_int(-limit)) == bits
   expect signed_bits(Integer.from_int(limit)) == bits + 1
   expect signed_bits(Integer.from_int(-limit - 1)) == bits + 1
+}
+
+test "a number is held only past an end of the word's range" {
+  bits = each(1, 2, 12, 62)
+  limit = 1 << (bits - 1)
+  (number, held) =
+    each((-limit - 1, -limit), (-limit, -limit), (0, 0), (limit - 1, limit - 1), (limit, limit - 1))
+
+  expect hold(Integer.from_int(number), bits).to_int() == held
 }
