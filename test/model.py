@@ -95,6 +95,26 @@ def all_fit(exact, shift, bits):
     return all(fits(c, bits) for row in exact for c in best_row(row, shift))
 
 
+def held_rows(exact, shift, bits):
+    ends = [-(2 ** (bits - 1)), 2 ** (bits - 1) - 1]
+
+    def hold(number):
+        return number if fits(number, bits) else min(ends, key=lambda end: abs(end - number))
+
+    return [[hold(number) for number in best_row(row, shift)] for row in exact]
+
+
+def harm_to_gray(rows, shift, treatment):
+    """What the rows do to a bright gray that this treatment rules out, or None."""
+    level = 2 ** (shift + 8) - 1
+    outputs = [(dot(row, [level] * 3) + 2**shift // 2) >> shift for row in rows]
+    if treatment in ["shared white", "adapt"] and outputs != [level] * 3:
+        return "change"
+    if treatment == "fit" and not all(0 <= output <= level for output in outputs):
+        return "clip"
+    return None
+
+
 def grid(section):
     return [line.split()[2:] for line in section.splitlines()[2:5]]
 
@@ -115,7 +135,7 @@ def check_edge(message, points):
     assert white * opposite < 0 if where == "beyond" else white == 0
 
 
-def check_report(report, exact, must_keep_gray, bits, input_bits):
+def check_report(report, exact, must_keep_gray, bits, input_bits, wired_shift):
     fractions, decimals, integers, gray, error, accumulator, gamut = report.split("\n\n")
     assert grid(fractions) == [[str(x) for x in row] for row in exact]  # in lowest terms
     assert all(
@@ -126,8 +146,19 @@ def check_report(report, exact, must_keep_gray, bits, input_bits):
     assert f"in signed {bits}-bit words" in integers and f"With {input_bits}-bit in" in accumulator
     half, shift = map(int, re.search(r"plus (\d+)\) >> (\d+)", integers).groups())
     chosen = [[int(c) for c in row] for row in grid(integers)]
-    assert half == 2**shift // 2 and chosen == [best_row(row, shift) for row in exact]
-    assert all_fit(exact, shift, bits) and not all_fit(exact, shift + 1, bits)
+    assert half == 2**shift // 2 and chosen == held_rows(exact, shift, bits)
+    if wired_shift is None:
+        assert all_fit(exact, shift, bits) and not all_fit(exact, shift + 1, bits)
+    else:
+        assert shift == wired_shift
+
+    held = [
+        f"  Held at {c} in place of {rounded}: {row_name} out, {column_name} in"
+        for row_name, row, exact_row in zip(CHANNELS, chosen, exact)
+        for column_name, c, rounded in zip(CHANNELS, row, best_row(exact_row, shift))
+        if not fits(rounded, bits)
+    ]
+    assert integers.splitlines()[6:] == held
 
     def output(channel, pixel):
         return (dot(chosen[channel], pixel) + half) >> shift
@@ -141,6 +172,8 @@ def check_report(report, exact, must_keep_gray, bits, input_bits):
     else:
         assert gray.startswith("Gray: the whites differ")
         assert "add up to {}, {} and {}, where {} ".format(*sums, 2**shift) in gray
+        nearest = [] if held else ["  Each is the nearest sum to the source's white."]
+        assert gray.splitlines()[2:] == nearest
 
     def drift(channel, pixel):
         return abs(Fraction(dot(chosen[channel], pixel), 2**shift) - dot(exact[channel], pixel))
@@ -187,20 +220,25 @@ def check_fitted(whites, report, factor, target, input_bits):
         assert all(0 <= (total * level + half) >> shift <= level for total in sums)
 
     light = [dot(parts, sums) for parts in zip(*lights(target))]
-    x, y, _ = (six_places(part / sum(light)) for part in light)
+    if any(light):
+        white = "puts white at x {}, y {}".format(*(six_places(part / sum(light)) for part in light))
+    else:
+        white = "turns white to black, which has no x or y"
     assert whites == (
         "The whites differ: fitted\n"
         f"  Colors keep their coordinates, at {six_places(factor)} times the brightness.\n"
-        f"  The integer matrix puts white at x {x}, y {y}."
+        f"  The integer matrix {white}."
     )
 
 
-def check(source, target, bits, input_bits, choice):
+def check(source, target, bits, input_bits, choice, shift=None):
     """Runs one case, and returns what kind it was."""
     for name, points in [("source", source), ("target", target)]:
         with open(name, "w") as file:
             file.writelines(f"{c} {x} {y}\n" for c, (x, y) in zip(CHANNELS + ["white"], points))
     options = ["--bits", str(bits), "--input-bits", str(input_bits), "--white", choice]
+    if shift is not None:
+        options += ["--shift", str(shift)]
     run = subprocess.run(
         [os.environ["PROGRAM"], "source", "target", *options], capture_output=True, text=True
     )
@@ -253,9 +291,19 @@ def check(source, target, bits, input_bits, choice):
         assert (run.returncode, run.stdout) == (1, "") and f"at least {needed} bits" in run.stderr
         return "word too small"
 
+    if shift is not None and (harm := harm_to_gray(held_rows(exact, shift, bits), shift, treatment)):
+        rounded = [c for row in exact for c in best_row(row, shift)]
+        needed = next(size for size in itertools.count(bits) if all(fits(c, size) for c in rounded))
+        assert (run.returncode, run.stdout) == (1, "")
+        assert run.stderr == (
+            f"keepgray: at a shift of {shift} the coefficients need {needed} bits,"
+            f" and holding them to {bits} would {harm} gray\n"
+        )
+        return f"{treatment}, spoiled"
+
     assert (run.returncode, run.stderr) == (0, "")
     whites, report = (None, run.stdout) if shares_white else run.stdout.split("\n\n", 1)
-    check_report(report, exact, treatment in ["shared white", "adapt"], bits, input_bits)
+    check_report(report, exact, treatment in ["shared white", "adapt"], bits, input_bits, shift)
     if treatment == "keep":
         assert whites == (
             "The whites differ: kept\n"
@@ -268,7 +316,7 @@ def check(source, target, bits, input_bits, choice):
         )
     elif treatment == "fit":
         check_fitted(whites, report, factor, target, input_bits)
-    return treatment
+    return f"{treatment}, held" if "Held at" in report else treatment
 
 
 def measured_panel():
@@ -294,6 +342,23 @@ def stretched_panel():
     return points
 
 
+def random_case():
+    makers = random.choices([measured_panel, coarse_panel, stretched_panel], [2, 2, 1], k=2)
+    source, target = [make() for make in makers]
+    if random.random() < 0.5:
+        target[3] = source[3]
+    return source, target, random.choice([1, 2, 3, 4, 8, 12, 16, 70]), random.choice([1, 10, 65])
+
+
+def check_each_choice(case, shift=None):
+    for choice in CHOICES:
+        try:
+            yield check(*case, choice, shift)
+        except AssertionError:
+            print("failed on", case, choice, shift)
+            raise
+
+
 def main():
     # Every coefficient is 0 here, so the accumulator is the smallest word that there is.
     source = [["1", "2/3"], ["1", "4/3"], ["0", "1/3"], ["2/3", "7/9"]]
@@ -306,18 +371,19 @@ def main():
 
     kinds = Counter()
     for _ in range(1500):
-        makers = random.choices([measured_panel, coarse_panel, stretched_panel], [2, 2, 1], k=2)
-        source, target = [make() for make in makers]
-        if random.random() < 0.5:
-            target[3] = source[3]
-        case = source, target, random.choice([1, 2, 3, 4, 8, 12, 16, 70]), random.choice([1, 10, 65])
-        for choice in CHOICES:
-            try:
-                kinds[check(*case, choice)] += 1
-            except AssertionError:
-                print("failed on", case, choice)
-                raise
+        kinds.update(check_each_choice(random_case()))
     assert len(kinds) == 13, f"some kind of case never came up: {kinds}"
+
+    # Most of these shifts are close to where the coefficients stop fitting.
+    for _ in range(1000):
+        _, _, bits, _ = case = random_case()
+        shift = random.choice([0, max(bits - 2, 0), bits - 1, bits - 1, bits, bits + 8])
+        kinds.update(check_each_choice(case, shift))
+    wanted = {"keep, held", "fit, held", "shared white, spoiled", "adapt, spoiled", "fit, spoiled"}
+    assert wanted <= set(kinds), f"some kind of case never came up: {kinds}"
+
+    for bits in [12, 4096]:
+        assert check(measured_panel(), measured_panel(), bits, 4096, "keep", 4096) == "keep, held"
 
 
 main()
