@@ -1,7 +1,8 @@
 // What's loaded into a chip, whose shift may be wired in.
-import big { Integer }
-import ./coefficients { Coefficients }
-import ./vector { Vector, is_negative }
+import big { Integer, power }
+import ./coefficients { Coefficients, fits_word, is_rounding_of }
+import ./conversion
+import ./vector { Vector, is_negative, total }
 import ./whites { Plan, Treatment }
 import ./word { WordSize }
 
@@ -17,21 +18,82 @@ pub type Harm = change | clip
 // What holding would do to gray. In a word of `needed_bits`, nothing would be held at this shift.
 pub data GraySpoiled { harm: Harm, shift: Size, needed_bits: Size }
 
+pub spec fn is_holding_of(chosen: Coefficients, rounded: Coefficients, bits: WordSize) -> Bool {
+  chosen.shift == rounded.shift and every row in 0..3 {
+    every column in 0..3 {
+      word.is_held(chosen.rows[row][column].value(), rounded.rows[row][column].value(), bits)
+    }
+  }
+}
+
+// Whether the integers do with gray what the treatment promises.
+pub spec fn protects_gray(chosen: Coefficients, treatment: Treatment) -> Bool {
+  match treatment {
+    :shared | :adapted => coefficients.keeps_gray(chosen)
+    :kept => true
+    :fitted(_) => every row in chosen.rows { 0 <= total(row) <= power(2, chosen.shift) }
+  }
+}
+
 // Uses the wired shift if there is one, and otherwise the largest at which every coefficient fits.
 pub fn load(plan: Plan, bits: WordSize, wired_shift: Shift?) -> Load {
+  proved require whites.keeps_promise(plan)
+  claim terminates
+  claim if succeeds {
+    is_rounding_of(result.rounded, plan.exact)
+      and is_holding_of(result.chosen, result.rounded, bits)
+      and fits_word(result.chosen, bits)
+      and protects_gray(result.chosen, plan.treatment)
+  }
+
+  claim if succeeds and wired_shift is some(wired) { result.chosen.shift == wired }
+
+  // With no wired shift, nothing is held.
+  claim if wired_shift is none and coefficients.choose(plan.exact, bits) returns largest {
+    succeeds and result.chosen == largest and result.rounded == largest
+  }
+
+  // Whether a word is too small doesn't depend on the wired shift.
+  claim if coefficients.choose(plan.exact, bits) fails coefficients.WordTooSmall { needed_bits } {
+    fails coefficients.WordTooSmall { needed_bits: named } and named == needed_bits
+  } else {
+    succeeds or fails GraySpoiled { .. }
+  }
+
+  // A shift is only refused if something is held, and the held rows would break the promise.
+  claim if fails GraySpoiled { harm, shift: named, needed_bits } {
+    unheld = coefficients.round_at(plan.exact, named)
+    wired_shift == named
+      and not protects_gray(hold(unheld, bits), plan.treatment)
+      and (harm is :clip) == (plan.treatment is :fitted(_))
+      and needed_bits > bits
+      and fits_word(unheld, needed_bits)
+      and not fits_word(unheld, needed_bits - 1)
+  }
+
   // This comes first, since a word that's too small at every shift is refused at a wired one too.
   best = coefficients.choose(plan.exact, bits)
+  proof rounding_protects_gray(best, plan)
   shift = wired_shift else return Load { chosen: best, rounded: best }
 
   rounded = coefficients.round_at(plan.exact, shift)
-  [red, green, blue] = rounded.rows
-  rows = [hold_row(red, bits), hold_row(green, bits), hold_row(blue, bits)]
-  chosen = Coefficients { rows, shift }
+  proof rounding_protects_gray(rounded, plan)
+  chosen = hold(rounded, bits)
   if harm_to_gray(chosen, plan.treatment) is some(harm) {
     fail GraySpoiled { harm, shift, needed_bits: coefficients.word_size(rounded) }
   }
 
   Load { chosen, rounded }
+}
+
+fn hold(rounded: Coefficients, bits: WordSize) -> Coefficients {
+  claim is_holding_of(result, rounded, bits) and fits_word(result, bits)
+
+  [red, green, blue] = rounded.rows
+  Coefficients {
+    ..rounded,
+    rows: [hold_row(red, bits), hold_row(green, bits), hold_row(blue, bits)],
+  }
 }
 
 fn hold_row(row: Vector, bits: WordSize) -> Vector {
@@ -41,6 +103,8 @@ fn hold_row(row: Vector, bits: WordSize) -> Vector {
 // Rounding keeps what a treatment promises for gray, but holding can move a row's sum by any
 // amount.
 fn harm_to_gray(chosen: Coefficients, treatment: Treatment) -> Harm? {
+  claim (result is none) == protects_gray(chosen, treatment)
+
   one = Integer.from_int(1).shl(chosen.shift)
   sums = whites.row_sums(chosen.rows)
   match treatment {
@@ -48,4 +112,12 @@ fn harm_to_gray(chosen: Coefficients, treatment: Treatment) -> Harm? {
     :fitted(_) if sums.any(sum => is_negative(sum) or sum.compare(one) > 0) => :clip
     :shared | :kept | :adapted | :fitted(_) => none
   }
+}
+
+proof fn rounding_protects_gray(rounded: Coefficients, plan: Plan) {
+  require whites.keeps_promise(plan), is_rounding_of(rounded, plan.exact)
+  require if conversion.rows_add_up_to_one(plan.exact) { coefficients.keeps_gray(rounded) }
+  claim protects_gray(rounded, plan.treatment)
+
+  if plan.treatment is :fitted(_) { whites.rounded_white_just_fits(rounded, plan.exact) }
 }

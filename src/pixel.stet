@@ -1,6 +1,7 @@
 // How a television uses the coefficients, as the report tells it to. The command converts no pixels
 // itself, so this is only for claims.
 import big { Integer, power }
+import ./chip { Shift }
 import ./coefficients { Coefficients }
 import ./conversion
 import ./panel { Measurements, Panel }
@@ -33,34 +34,44 @@ pub spec fn leaves_every_gray_unchanged(chosen: Coefficients) -> Bool {
 pub proof fn gray_stays_gray(
   source: Measurements,
   target: Measurements,
+  choice: whites.Choice,
   bits: WordSize,
+  wired_shift: Shift?,
   level: Integer,
 ) {
   require panel.is_same_point(source.white, target.white)
   claim if Panel(source) returns from
       and Panel(target) returns to
-      and coefficients.choose(conversion.between(from, to), bits) returns chosen {
-    leaves_gray_unchanged(chosen, level)
+      and whites.plan(from, to, choice) returns plan
+      and chip.load(plan, bits, wired_shift) returns load {
+    leaves_gray_unchanged(load.chosen, level)
   }
 
   if Panel(source) returns from
       and Panel(target) returns to
-      and coefficients.choose(conversion.between(from, to), bits) returns chosen {
+      and whites.plan(from, to, choice) returns plan
+      and chip.load(plan, bits, wired_shift) returns load {
     conversion.same_point_is_shared(from, to, source.white, target.white)
-    level_is_kept(chosen, level)
+    level_is_kept(load.chosen, level)
   }
 }
 
 // With `adapt`, every gray comes out as it went in, whatever the two whites are.
-pub proof fn adapted_gray_stays_gray(source: Panel, target: Panel, bits: WordSize, level: Integer) {
+pub proof fn adapted_gray_stays_gray(
+  source: Panel,
+  target: Panel,
+  bits: WordSize,
+  wired_shift: Shift?,
+  level: Integer,
+) {
   claim if whites.plan(source, target, :adapt) returns plan
-      and coefficients.choose(plan.exact, bits) returns chosen {
-    leaves_gray_unchanged(chosen, level)
+      and chip.load(plan, bits, wired_shift) returns load {
+    leaves_gray_unchanged(load.chosen, level)
   }
 
   if whites.plan(source, target, :adapt) returns plan
-      and coefficients.choose(plan.exact, bits) returns chosen {
-    level_is_kept(chosen, level)
+      and chip.load(plan, bits, wired_shift) returns load {
+    level_is_kept(load.chosen, level)
   }
 }
 
@@ -69,19 +80,19 @@ pub proof fn fitted_gray_is_not_clipped(
   source: Panel,
   target: Panel,
   bits: WordSize,
+  wired_shift: Shift?,
   level: Integer,
   channel: Axis,
 ) {
   require level.value() >= 0
   claim if whites.plan(source, target, :fit) returns plan
-      and coefficients.choose(plan.exact, bits) returns chosen {
-    0 <= output(chosen, channel, [level, level, level]) <= level.value()
+      and chip.load(plan, bits, wired_shift) returns load {
+    0 <= output(load.chosen, channel, [level, level, level]) <= level.value()
   }
 
   if whites.plan(source, target, :fit) returns plan
-      and coefficients.choose(plan.exact, bits) returns chosen {
-    whites.rounded_white_just_fits(chosen, plan.exact)
-    level_is_not_passed(chosen, channel, level)
+      and chip.load(plan, bits, wired_shift) returns load {
+    level_is_not_passed(load.chosen, channel, level)
   }
 }
 

@@ -3,7 +3,7 @@ import big { Integer }
 import unicode
 import ./accumulator
 import ./accuracy
-import ./chip { Load }
+import ./chip { Load, Shift }
 import ./coefficients { Coefficients }
 import ./conversion { Matrix }
 import ./fraction { Fraction }
@@ -14,14 +14,17 @@ import ./vector { Axis }
 import ./whites { Plan }
 import ./word { WordSize }
 
-pub fn text(plan: Plan, target: Panel, load: Load, bits: Size, input_bits: Size) -> Text {
+pub fn text(plan: Plan, target: Panel, load: Load, bits: WordSize, input_bits: Size) -> Text {
   claim terminates
   claim result.starts_with("The whites differ: ") == (plan.treatment is not :shared)
 
   // The words take these for granted.
   proved require coefficients.is_rounding_of(load.rounded, plan.exact),
+    chip.is_holding_of(load.chosen, load.rounded, bits),
     coefficients.fits_word(load.chosen, bits)
-  proved require if plan.treatment is :fitted(_) { whites.white_just_fits(plan.exact) }
+
+  // No report shows integers that spoil gray.
+  proved require chip.protects_gray(load.chosen, plan.treatment)
 
   exact = plan.exact
   chosen = load.chosen
@@ -36,13 +39,14 @@ pub fn text(plan: Plan, target: Panel, load: Load, bits: Size, input_bits: Size)
     gamut_section(exact),
   ]
 
-  whites_section(plan, target, chosen) + sections.join("\n")
+  body = sections.join("\n")
+  prove body.starts_with("Exact")
+  whites_section(plan, target, chosen) + body
 }
 
 // This includes the blank line after it, since a shared white gets neither.
 fn whites_section(plan: Plan, target: Panel, chosen: Coefficients) -> Text {
-  proved require coefficients.is_rounding_of(chosen, plan.exact)
-  proved require if plan.treatment is :fitted(_) { whites.white_just_fits(plan.exact) }
+  proved require chip.protects_gray(chosen, plan.treatment)
   claim match plan.treatment {
     :shared => result == ""
     :kept => result.starts_with("The whites differ: kept\n")
@@ -57,7 +61,6 @@ fn whites_section(plan: Plan, target: Panel, chosen: Coefficients) -> Text {
     :adapted => "The whites differ: adapted\n"
       + "  The source's white becomes the target's, by the Bradford transform.\n\n"
     :fitted(factor) => {
-      proof whites.rounded_white_just_fits(chosen, plan.exact)
       white = match whites.integer_white(chosen, target) {
         some((x, y)) => "puts white at x {x.to_fixed(6)}, y {y.to_fixed(6)}"
         none => "turns white to black, which has no x or y"
@@ -85,6 +88,8 @@ fn integer_section(chosen: Coefficients, bits: Size) -> Text {
 }
 
 fn held_lines(load: Load) -> Text {
+  claim result.is_empty() == (load.chosen.rows == load.rounded.rows)
+
   var lines = ""
   for row, output in channel_names {
     for column, input in channel_names {
@@ -118,20 +123,25 @@ fn gray_section(chosen: Coefficients, is_any_held: Bool) -> Text {
 pub proof fn shared_white_is_called_exact(
   source: Measurements,
   target: Measurements,
+  choice: whites.Choice,
   bits: WordSize,
+  wired_shift: Shift?,
+  is_any_held: Bool,
 ) {
   require panel.is_same_point(source.white, target.white)
   claim if Panel(source) returns from
       and Panel(target) returns to
-      and coefficients.choose(conversion.between(from, to), bits) returns chosen {
-    gray_section(chosen, is_any_held: false).starts_with("Gray: exact\n")
+      and whites.plan(from, to, choice) returns plan
+      and chip.load(plan, bits, wired_shift) returns load {
+    gray_section(load.chosen, is_any_held).starts_with("Gray: exact\n")
   }
 
   if Panel(source) returns from
       and Panel(target) returns to
-      and coefficients.choose(conversion.between(from, to), bits) returns chosen {
-    prove every level: Integer { pixel.leaves_gray_unchanged(chosen, level) } by {
-      pixel.gray_stays_gray(source, target, bits, level)
+      and whites.plan(from, to, choice) returns plan
+      and chip.load(plan, bits, wired_shift) returns load {
+    prove every level: Integer { pixel.leaves_gray_unchanged(load.chosen, level) } by {
+      pixel.gray_stays_gray(source, target, choice, bits, wired_shift, level)
     }
   }
 }

@@ -39,13 +39,25 @@ pub spec fn white_just_fits(matrix: Matrix) -> Bool {
     and any row in matrix.rows { total(row) == full }
 }
 
+// Whether the exact matrix does with gray what its treatment promises.
+pub spec fn keeps_promise(plan: Plan) -> Bool {
+  match plan.treatment {
+    :shared | :adapted => conversion.rows_add_up_to_one(plan.exact)
+    :kept => true
+    :fitted(_) => white_just_fits(plan.exact)
+  }
+}
+
 pub spec fn needs_negative_drive(kept: Matrix) -> Bool {
   any row in kept.rows { total(row) < 0 }
 }
 
 pub fn plan(source: Panel, target: Panel, choice: Choice) -> Plan {
   claim terminates
-  claim if succeeds { not conversion.is_zero(result.exact) }
+  claim if succeeds {
+    not conversion.is_zero(result.exact) and keeps_promise(result)
+  }
+
   claim if share_white(source, target) {
     succeeds and result.treatment is :shared and result.exact == conversion.between(source, target)
   }

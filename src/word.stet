@@ -23,8 +23,20 @@ pub fn signed_bits(number: Integer) -> Size {
   size.magnitude.bit_length() + 1
 }
 
-// The number if it fits, and otherwise the nearer end of the word's range.
+// Whether `held` is the number if that fits, and otherwise the nearer end of the word's range.
+pub spec fn is_held(held: Int, number: Int, bits: WordSize) -> Bool {
+  if fits(number, bits) {
+    held == number
+  } else if number < 0 {
+    held == -power(2, bits - 1)
+  } else {
+    held == power(2, bits - 1) - 1
+  }
+}
+
 pub fn hold(number: Integer, bits: WordSize) -> Integer {
+  claim is_held(result.value(), number.value(), bits) and fits(result.value(), bits)
+
   limit = Integer.from_int(1).shl(bits - 1)
   larger(limit.neg(), smaller(number, limit.sub_int(1)))
 }
