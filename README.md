@@ -90,6 +90,34 @@ edge is taken.
 That x and y are what a calibrator would measure, with each channel driven in proportion to its
 integer row's sum.
 
+## When the chip's shift is wired in
+
+The command picks the largest shift at which every coefficient fits. `--shift N`, from 0 to 4096,
+makes it use N instead, with any choice of `--white`. A coefficient that's then too large for the
+word is held at the nearer end of the word's range, as a chip's register would hold it:
+
+    out/keepgray panels/dci-p3.txt panels/bt709.txt --bits 12 --input-bits 10 --shift 11
+
+    Integer matrix, in signed 12-bit words
+                 red in  green in  blue in
+      red out      2047      -480        0
+      green out     -79      2047        0
+      blue out      -37      -168     1955
+      out = (row's sum of coefficient * in, plus 1024) >> 11
+      Held at 2047 in place of 2295: red out, red in
+      Held at 2047 in place of 2226: green out, green in
+
+The parts on gray, the worst error and the accumulator, and `fit`'s x and y, are worked out from the
+integers that are printed. The exact matrix and the missing colors don't depend on the shift.
+
+Holding never gets to spoil a gray that's promised. With a shared white or `adapt`, the shift is
+refused if a held row doesn't add up to 2^N. With `fit`, it's refused if one adds up to less than 0
+or more than 2^N.
+
+    out/keepgray panels/bt2020.txt panels/bt709.txt --bits 12 --shift 11
+
+    keepgray: at a shift of 11 the coefficients need 13 bits, and holding them to 12 would change gray
+
 ## A panel's file
 
 Give the CIE 1931 x and y of each color, in any order. A number is a decimal or a fraction such as
@@ -108,15 +136,15 @@ your numbers.
 
 A file, or a pipe, may have 65536 bytes, comments and all. A longer one is refused at once.
 
-The exit code is 1 if a panel is refused, a white can't be adapted or fitted, or the word is too
-small for the coefficients. It's 2 for a bad command line or a file that can't be read, is too large
-or has a mistake, and 3 if the report couldn't be written. A pipe that's closed early ends the
-command quietly, with 141.
+The exit code is 1 if a panel is refused, a white can't be adapted or fitted, the word is too small
+at every shift, or holding would spoil gray. It's 2 for a bad command line or a file that can't be
+read, is too large or has a mistake, and 3 if the report couldn't be written. A pipe that's closed
+early ends the command quietly, with 141.
 
 ## What's proved
 
-These hold for all coordinates from -2 to 2, all word sizes from 1 to 4096, and each choice of
-`--white` unless one is named.
+These hold for all coordinates from -2 to 2, all word sizes from 1 to 4096, any `--shift` or none,
+and each choice of `--white` unless one is named.
 
 **Reading**
 - A number gets exactly the value that it's written with. Every decimal and fraction is accepted as
@@ -140,13 +168,21 @@ These hold for all coordinates from -2 to 2, all word sizes from 1 to 4096, and 
   triangle. Otherwise the target's light is the source's times the factor that's found, so every
   color keeps its coordinates, and the largest row of the exact matrix adds up to just 1.
 - With `fit`, each output for a gray is from 0 to that gray's level. The x and y that are found are
-  exactly those of the target's light, when it's driven by the integer rows' sums.
+  exactly those of the target's light, when it's driven by the integer rows' sums. None are
+  found just when those sums are all 0, which only holding can cause.
 
 **The matrices**
-- Every coefficient fits the word, and is less than one step from its exact value. Each row has the
-  nearest sum to the exact one, no other row with that sum is closer, and ties go to the left.
-- The shift is the largest at which the rounded rows fit. A word is refused only if no shift fits,
-  and the size that's offered then is the smallest that would do.
+- Each rounded number is less than one step from its exact value. Each rounded row has the nearest
+  sum to the exact one, no other row with that sum is closer, and ties go to the left.
+- Every coefficient fits the word. It's the rounded number if that fits, and otherwise the nearer
+  end of the word's range.
+- With `--shift N`, the shift is N. Without it, the shift is the largest at which the rounded rows
+  fit, and nothing is held.
+- A word is refused as too small just if no shift fits, with `--shift` or without, and the size
+  that's offered then is the smallest that would do.
+- A wired shift is refused just if something is held, and a row's sum is then not 2^N with a shared
+  white or `adapt`, or not from 0 to 2^N with `fit`. The size that's named is the smallest at which
+  nothing would be held.
 - When two panels share a white, every gray comes out exactly as it went in, on all three outputs.
 
 **The report**
@@ -186,24 +222,28 @@ std. They cover each step, but not how the command joins the steps up.
 
 Either would stop the command with a panic, before it prints anything.
 
+Where a coefficient is held, the rules on gray above are checked on every call, and a shift that
+breaks one is refused. It's proved that this check is right, and that it passes if nothing is held.
+
 ## What's only tested
 
-- That the command gives each step the right panel, sizes and choice, prints every part of the
-  report, and exits with the right code.
+- That the command gives each step the right panel, sizes, shift and choice, gives each part of the
+  report the integers that are printed, prints every part, and exits with the right code.
 - That the files are judged first, then the whites, and then the word, and that a refusal names the
   right file.
 - That a file of just 65536 bytes is accepted, and that a longer or endless one is refused at once.
-- That the command takes just the sizes from 1 to 4096, and that the largest words and files don't
-  run it out of memory.
+- That the command takes just the sizes from 1 to 4096 and the shifts from 0 to 4096, and that the
+  largest words and files don't run it out of memory.
 - Splitting a file into lines, that a good file is accepted, and which mistake is reported in a bad
   one.
 - The report's other words and its layout: each entry's place in its table, the formula for `out`,
-  the lines under the headings, such as those with `fit`'s factor, x and y, the list of colors with
-  its percentages, and the words of a refusal, such as an edge's name.
+  the "Held at" lines, the lines under the headings, such as those with `fit`'s factor, x and y, the
+  list of colors with its percentages, and the words of a refusal, such as an edge's name.
 - Which channels are on in each named color, that fractions are in lowest terms, and that a figure
   has just four digits.
 
 The tests use the matrices in ITU-R BT.2087, BT.2407 and CSS Color 4, a row of Lindbloom's adapted
 sRGB matrix, and brute force over small inputs. test/model.py checks the printed report for 1,500
-random pairs of panels, with each choice, against a separate model in Python. test/large.sh and
-test/large_whites.sh run words of 4096 bits, and files that long coordinates fill to 65536 bytes.
+random pairs of panels, and 1,000 more at a wired shift, with each choice, against a separate model
+in Python. test/large.sh, test/large_whites.sh and test/large_shift.sh run words of 4096 bits, a
+shift of 4096, and files that long coordinates fill to 65536 bytes.
