@@ -144,7 +144,9 @@ early ends the command quietly, with 141.
 ## What's proved
 
 These hold for all coordinates from -2 to 2, all word sizes from 1 to 4096, any `--shift` or none,
-and each choice of `--white` unless one is named.
+and each choice of `--white` unless one is named. They cover each step, but how the command joins
+the steps up is only tested. Where a rule says that a value is "found", working it out is proved,
+and printing it is only tested.
 
 **Reading**
 - A number gets exactly the value that it's written with. Every decimal and fraction is accepted as
@@ -156,20 +158,22 @@ and each choice of `--white` unless one is named.
   their triangle, or its white's y isn't above 0. The reason that's chosen is true.
 
 **The whites**
+
+The rules on light are about the exact matrix, and count both panels' whites as equally bright. The
+integers follow it only to within the worst error, which can be hundreds of codes if one is held.
 - Two whites count as shared exactly when their coordinates have equal values. No choice then
   refuses them, and all three give the same exact matrix.
 - With `keep` or a shared white, the exact matrix makes the target give off the same light as the
   source. `keep` refuses no white.
 - With `adapt`, whites that differ are refused exactly when one has a Bradford response of 0 or
-  less, and the source is blamed if it has. Otherwise the target's light has the source light's
-  responses, each times the target white's and over the source white's.
-- With `adapt`, every gray comes out exactly as it went in, on all three outputs.
+  less. If both have, the source is blamed. Otherwise the exact matrix scales each of a color's
+  three responses by the ratio of the target white's to the source white's.
 - With `fit`, whites that differ are refused exactly when the source's is outside the target's
-  triangle. Otherwise the target's light is the source's times the factor that's found, so every
-  color keeps its coordinates, and the largest row of the exact matrix adds up to just 1.
-- With `fit`, each output for a gray is from 0 to that gray's level. The x and y that are found are
-  exactly those of the target's light, when it's driven by the integer rows' sums. None are
-  found just when those sums are all 0, which only holding can cause.
+  triangle. Otherwise the exact matrix gives the source's light times the factor that's found, so
+  every color keeps its coordinates, and its largest row adds up to just 1.
+- With `fit`, the x and y that are found are exactly those of the target's light, when it's driven
+  by the integer rows' sums. There's an x and y unless those sums are all 0, which only holding can
+  cause.
 
 **The matrices**
 - Each rounded number is less than one step from its exact value. Each rounded row has the nearest
@@ -180,15 +184,22 @@ and each choice of `--white` unless one is named.
   fit, and nothing is held.
 - A word is refused as too small just if no shift fits, with `--shift` or without, and the size
   that's offered then is the smallest that would do.
-- A wired shift is refused just if something is held, and a row's sum is then not 2^N with a shared
-  white or `adapt`, or not from 0 to 2^N with `fit`. The size that's named is the smallest at which
-  nothing would be held.
-- When two panels share a white, every gray comes out exactly as it went in, on all three outputs.
+
+**Gray**
+
+"Every gray" means grays of any size, even those that are too large for `--input-bits`. So a shift
+may be refused, or gray not be called exact, though all of your own grays would come out unchanged.
+- With a shared white or `adapt`, every gray comes out exactly as it went in, on all three outputs.
+- With `fit`, no gray is clipped: each output is from 0 to the gray's level. Holding may still tint
+  it badly, as it may with `keep` when the whites differ.
+- Rounding alone never breaks those two rules. Holding can, so they're checked on every call with
+  `--shift N`. It's refused just if a held row's sum isn't 2^N for the first rule, or isn't from 0
+  to 2^N for the second. The word size that's named is the smallest at which nothing would be held.
+- The report says "Gray: exact" just when every gray comes out unchanged, and so always for a shared
+  white.
 
 **The report**
 - It begins "The whites differ" just when they do. That part's heading names the choice.
-- Its part on gray begins "Gray: exact" just when every gray comes out unchanged, and so always for
-  a shared white.
 - No output for a valid input is further from the exact one than the figure that follows "at most".
 - The channel and input that are found are the worst before the shift, and that error is exact. The
   "at most" figure is that error plus half a code, or plus nothing at a shift of 0, rounded up by no
@@ -198,7 +209,8 @@ and each choice of `--white` unless one is named.
   reached at both ends.
 - A color is found to be missing exactly when the exact matrix takes it outside the target's range,
   and each channel's side and amount are exact. The report says "none" just when no color is
-  missing, and the target can then show every source color.
+  missing, and the exact matrix then keeps every source color in range. With `adapt` or `fit`,
+  that's the color once it's adapted or scaled.
 - A figure that's rounded up is never below its value, nor over 0.1% above it. An entry to six
   places is the nearest such decimal.
 
@@ -206,13 +218,13 @@ and each choice of `--white` unless one is named.
 - Every read of a file or a pipe has a limit of at most 65536 bytes.
 - Each step from a file's bytes to the report's text comes to an end.
 - No index, sum or conversion in the program's own code can fail. That leaves out the libraries,
-  running out of memory or stack, and the five checks below.
+  running out of memory or stack, and the five checks below that would panic.
 
 ### Where the proofs stop
 
 The claims take a television to compute `(row's sum + half) >> shift`, as src/pixel.stet says, and
 a written number to mean what src/numeral.stet says. They rely on the claims of Stet's `big` and
-std. They cover each step, but not how the command joins the steps up.
+std.
 
 ## What's checked as it runs
 
@@ -222,8 +234,8 @@ std. They cover each step, but not how the command joins the steps up.
 
 Either would stop the command with a panic, before it prints anything.
 
-Where a coefficient is held, the rules on gray above are checked on every call, and a shift that
-breaks one is refused. It's proved that this check is right, and that it passes if nothing is held.
+With `--shift`, the first two rules under "Gray" are checked too, and a shift that breaks one is
+refused.
 
 ## What's only tested
 
