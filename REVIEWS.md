@@ -43,3 +43,46 @@ panels/.
 - Odd, repeated and out-of-range options.
 - 60 runs with files near 65536 bytes, at 4096 bits or a shift of 4096, with thin triangles and
   whites a hair from an edge. None crashed. The slowest took 8 s, and the largest 36 MB.
+
+## 2027-01-07, at e788289 (a second look at the same code)
+
+**No bug found.** The four points above are still open.
+
+### For the owner to decide
+These are small, and none gives a report that's untrue.
+
+1. **Following a refusal's advice can lead to a second refusal.**
+   `bt2020.txt bt709.txt --bits 2 --shift 11` says "the coefficients need at least 3 bits". With
+   `--bits 3`, it says that they need 13, which works. TICKET.md asks for the first message as it
+   is, but its size doesn't allow for the user's shift.
+2. **Of a repeated option, the last wins without a word.** `--shift 11 --shift 10` gives a shift of
+   10, and so does `--shift 5000 --shift 10`, though 5000 alone is a bad command line. The report
+   shows the shift that was used. Neither README.md nor NOTES.md gives this rule.
+3. **A file with CR alone at its lines' ends is refused for a puzzling reason.** bt709.txt written
+   that way gives "there's no line for red", since its first comment runs to the end of the file.
+
+### What was tried
+The last review ran its model on words of up to 128 bits, and reports only that its largest inputs
+didn't crash. This one checked the answers at large sizes, and ran the build that `stet release`
+makes as well as tmp/main. Every figure in the reports below, or the refusal's reason, was compared
+with a new model in Python's fractions. None differed.
+- 1,200 runs with coordinates of up to 2,000 digits, and 24 with files near the size limit, at words
+  and shifts of up to 4096. The numbers were chosen to be hard for long division and for the unproved
+  greatest common divisor: Fibonacci ratios, 2^(64k) ± 1, huge common factors, and runs of 0 or 9.
+  Every exact entry was in lowest terms.
+- 1,092 runs with a white's x or y as small as 10^-65401, tiny triangles, corners at ±2, and whites
+  that differ only in the last digit. 800 were refused, each rightly.
+- 4,000 runs with inputs of 1 to 3 bits, among them ACES, XYZ and reordered primaries. For each
+  report, every pixel went through a chip whose accumulator wraps at the stated size. None was
+  further off than the stated error. Where no color is listed, and so the report doesn't say to
+  clip, no output left its range, held or not.
+- Those runs without `--shift` that took under half a second, against a build of 8a0c8b2, from
+  before the ticket. Output, messages and exit codes were the same.
+- README.md's build command and six examples, in a fresh clone.
+- Text as it might be pasted: no-break and zero-width spaces, a Unicode minus, wide digits, other
+  line ends, a third number, a comment that ends in half a character, and two panels in one file.
+  Each was read rightly or refused.
+- A panel typed at a terminal, one reached by `link/..`, and one replaced again and again during 500
+  runs. Standard input as a socket can't be opened as /dev/stdin, and is refused.
+- Reports of 0.5 to 1.6 MB into a non-blocking pipe, past a limit on file size, and under stop,
+  continue and ending signals. No report that was cut short came with exit code 0.
