@@ -19,9 +19,13 @@ const bt709_to_cool_shift_12: [u8] = embed "../test/bt709-to-cool-shift-12.out"
 const bt709_to_near_held: [u8] = embed "../test/bt709-to-near-held.out"
 const bt709_fitted_to_near_held: [u8] = embed "../test/bt709-fitted-to-near-held.out"
 const p3_to_bt709_held: [u8] = embed "../test/p3-to-bt709-held.out"
+const bt709_to_warm: [u8] = embed "../test/bt709-to-warm.out"
 
 // A measured television, which still needs a line for its white.
 const measured_primaries = "red 0.6712 0.3141\ngreen 0.2741 0.6533\nblue 0.1522 0.0531\n"
+
+// BT.709, which does too.
+const bt709_primaries = "red 0.64 0.33\ngreen 0.3 0.6\nblue 0.15 0.06\n"
 
 // This white is so red that it can't be adapted, and it's outside BT.709.
 const ruby = "red 1 0\ngreen 0 1\nblue 0 0\nwhite 0.7 0.29\n"
@@ -500,5 +504,19 @@ test "with fit, held rows that all add up to 0 give white no coordinates" with s
     report = run_command("from 709 --bits 2 --white fit --shift 10").stdout
     expect report.contains("\n  The integer matrix turns white to black, which has no x or y.\n\n")
     expect report.contains("\n  The rows add up to 0, 0 and 0, where 1024 stands for 1.\n\n")
+  })
+}
+
+test "gray is exact for the inputs' size if no valid gray changes" with scenarios {
+  with_tool(() => {
+    write_file("warm", "{bt709_primaries}white 0.3128 0.3290\n")
+    expect run_command("709 warm --bits 12 --input-bits 8")
+      == CommandResult { stdout: bt709_to_warm.utf8_lossy() }
+
+    // Red's row is 1 short of 1024, which first shows in the gray 513.
+    expect run_command("709 warm --bits 12 --input-bits 9").stdout
+      .contains("\nGray: exact for 9-bit inputs\n")
+    expect run_command("709 warm --bits 12 --input-bits 10").stdout
+      .contains("\nGray: the whites differ\n")
   })
 }
