@@ -4,6 +4,7 @@ import big { Integer, power }
 import ./chip { Shift }
 import ./coefficients { Coefficients }
 import ./conversion
+import ./inputs
 import ./panel { Measurements, Panel }
 import ./vector { Axis, Vector }
 import ./whites
@@ -28,6 +29,12 @@ pub spec fn leaves_gray_unchanged(chosen: Coefficients, level: Integer) -> Bool 
 
 pub spec fn leaves_every_gray_unchanged(chosen: Coefficients) -> Bool {
   every level: Integer { leaves_gray_unchanged(chosen, level) }
+}
+
+pub spec fn leaves_valid_grays_unchanged(chosen: Coefficients, input_bits: Size) -> Bool {
+  every level: Integer {
+    if inputs.is_valid([level, level, level], input_bits) { leaves_gray_unchanged(chosen, level) }
+  }
 }
 
 // From the measurements to the pixel: with a shared white, every gray comes out as it went in.

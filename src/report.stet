@@ -33,7 +33,7 @@ pub fn text(plan: Plan, target: Panel, load: Load, bits: WordSize, input_bits: S
     exact_section(exact),
     decimal_section(exact),
     integer_section(chosen, bits) + held,
-    gray_section(chosen, is_any_held: not held.is_empty()),
+    gray_section(chosen, input_bits, is_any_held: not held.is_empty()),
     error_section(exact, chosen, input_bits),
     accumulator_section(chosen, input_bits),
     gamut_section(exact),
@@ -104,7 +104,8 @@ fn held_lines(load: Load) -> Text {
   lines
 }
 
-fn gray_section(chosen: Coefficients, is_any_held: Bool) -> Text {
+fn gray_section(chosen: Coefficients, input_bits: Size, is_any_held: Bool) -> Text {
+  claim result.starts_with("Gray: exact") == pixel.leaves_valid_grays_unchanged(chosen, input_bits)
   claim result.starts_with("Gray: exact\n") == pixel.leaves_every_gray_unchanged(chosen)
 
   one = Integer.from_int(1).shl(chosen.shift)
@@ -126,6 +127,7 @@ pub proof fn shared_white_is_called_exact(
   choice: whites.Choice,
   bits: WordSize,
   wired_shift: Shift?,
+  input_bits: Size,
   is_any_held: Bool,
 ) {
   require panel.is_same_point(source.white, target.white)
@@ -133,7 +135,7 @@ pub proof fn shared_white_is_called_exact(
       and Panel(target) returns to
       and whites.plan(from, to, choice) returns plan
       and chip.load(plan, bits, wired_shift) returns load {
-    gray_section(load.chosen, is_any_held).starts_with("Gray: exact\n")
+    gray_section(load.chosen, input_bits, is_any_held).starts_with("Gray: exact\n")
   }
 
   if Panel(source) returns from

@@ -104,6 +104,14 @@ def held_rows(exact, shift, bits):
     return [[hold(number) for number in best_row(row, shift)] for row in exact]
 
 
+def changes_a_valid_gray(rows, shift, input_bits):
+    """Tries every gray of up to 12 bits, and the darkest and brightest of any larger size."""
+    count = 2**input_bits
+    levels = itertools.chain(range(min(count, 2048)), range(max(count - 2048, 0), count))
+    half = 2**shift // 2
+    return any((dot(row, [level] * 3) + half) >> shift != level for level in levels for row in rows)
+
+
 def harm_to_gray(rows, shift, treatment):
     """What the rows do to a bright gray that this treatment rules out, or None."""
     level = 2 ** (shift + 8) - 1
@@ -166,14 +174,15 @@ def check_report(report, exact, must_keep_gray, bits, input_bits, wired_shift):
     full = 2**input_bits - 1
     levels = {0, 1, full // 2, full, random.randint(0, full)}
     sums = [sum(row) for row in chosen]
+    sums_line = "  The rows add up to {}, {} and {}, where {} stands for 1.".format(*sums, 2**shift)
     if must_keep_gray or sums == [2**shift] * 3:
         assert gray.startswith("Gray: exact") and f"adds up to {2**shift}," in gray
         assert all(output(at, [level] * 3) == level for at in range(3) for level in levels)
+    elif not changes_a_valid_gray(chosen, shift, input_bits):
+        assert gray.splitlines() == [f"Gray: exact for {input_bits}-bit inputs", sums_line]
     else:
-        assert gray.startswith("Gray: the whites differ")
-        assert "add up to {}, {} and {}, where {} ".format(*sums, 2**shift) in gray
         nearest = [] if held else ["  Each is the nearest sum to the source's white."]
-        assert gray.splitlines()[2:] == nearest
+        assert gray.splitlines() == ["Gray: the whites differ", sums_line, *nearest]
 
     def drift(channel, pixel):
         return abs(Fraction(dot(chosen[channel], pixel), 2**shift) - dot(exact[channel], pixel))
@@ -316,7 +325,8 @@ def check(source, target, bits, input_bits, choice, shift=None):
         )
     elif treatment == "fit":
         check_fitted(whites, report, factor, target, input_bits)
-    return f"{treatment}, held" if "Held at" in report else treatment
+    kind = f"{treatment}, held" if "Held at" in report else treatment
+    return f"{kind}, exact for its inputs" if "Gray: exact for" in report else kind
 
 
 def measured_panel():
@@ -350,6 +360,15 @@ def random_case():
     return source, target, random.choice([1, 2, 3, 4, 8, 12, 16, 70]), random.choice([1, 10, 65])
 
 
+def close_case():
+    """Nearly the same television twice, so that the inputs' size decides whether gray changes."""
+    source = measured_panel()
+    target = [[Fraction(n) + Fraction(random.randint(-3, 3), 10**4) for n in p] for p in source]
+    if random.random() < 0.3:
+        target[3] = source[3]
+    return source, target, random.randint(6, 14), random.randint(6, 12)
+
+
 def check_each_choice(case, shift=None):
     for choice in CHOICES:
         try:
@@ -372,7 +391,7 @@ def main():
     kinds = Counter()
     for _ in range(1500):
         kinds.update(check_each_choice(random_case()))
-    assert len(kinds) == 13, f"some kind of case never came up: {kinds}"
+    assert len(kinds) == 15, f"some kind of case never came up: {kinds}"
 
     # Most of these shifts are close to where the coefficients stop fitting.
     for _ in range(1000):
@@ -380,6 +399,14 @@ def main():
         shift = random.choice([0, max(bits - 2, 0), bits - 1, bits - 1, bits, bits + 8])
         kinds.update(check_each_choice(case, shift))
     wanted = {"keep, held", "fit, held", "shared white, spoiled", "adapt, spoiled", "fit, spoiled"}
+    assert wanted <= set(kinds), f"some kind of case never came up: {kinds}"
+
+    # At this shift, the word stops just short of 1.
+    kinds = Counter()
+    for _ in range(300):
+        _, _, bits, _ = case = close_case()
+        kinds.update(check_each_choice(case, random.choice([None, bits - 1])))
+    wanted = {f"{kind}, exact for its inputs" for kind in ["keep", "fit", "keep, held", "fit, held"]}
     assert wanted <= set(kinds), f"some kind of case never came up: {kinds}"
 
     for bits in [12, 4096]:
