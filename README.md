@@ -50,6 +50,13 @@ coefficient, sign included. `--input-bits` is the size of an unsigned input, and
 The `>>` is an arithmetic shift, which rounds down. Errors are measured before any clipping, in
 codes on the inputs' scale.
 
+"Gray: exact" holds for grays of any size. A *valid* gray has three equal inputs that fit
+`--input-bits`. If some row doesn't add up to 2^shift, but by too little to change any valid gray,
+the report says so:
+
+    Gray: exact for 8-bit inputs
+      The rows add up to 1023, 1024 and 1024, where 1024 stands for 1.
+
 ## When the whites differ
 
 A measured panel almost never has the source's white. `--white` says what to do then, and the
@@ -188,15 +195,16 @@ integers follow it only to within the worst error, which can be hundreds of code
 **Gray**
 
 "Every gray" means grays of any size, even those that are too large for `--input-bits`. So a shift
-may be refused, or gray not be called exact, though all of your own grays would come out unchanged.
+may be refused though all of your own grays would come out unchanged.
 - With a shared white or `adapt`, every gray comes out exactly as it went in, on all three outputs.
 - With `fit`, no gray is clipped: each output is from 0 to the gray's level. Holding may still tint
   it badly, as it may with `keep` when the whites differ.
 - Rounding alone never breaks those two rules. Holding can, so they're checked on every call with
   `--shift N`. It's refused just if a held row's sum isn't 2^N for the first rule, or isn't from 0
   to 2^N for the second. The word size that's named is the smallest at which nothing would be held.
-- The report says "Gray: exact" just when every gray comes out unchanged, and so always for a shared
-  white.
+- The report calls gray exact just when every valid gray comes out unchanged, and so always for a
+  shared white. It says plain "Gray: exact" just when grays of any size do, and otherwise names the
+  inputs' size.
 
 **The report**
 - It begins "The whites differ" just when they do. That part's heading names the choice.

@@ -8,6 +8,7 @@ import ./coefficients { Coefficients }
 import ./conversion { Matrix }
 import ./fraction { Fraction }
 import ./gamut
+import ./gray
 import ./panel { Measurements, Panel, channel_names }
 import ./pixel
 import ./vector { Axis }
@@ -107,6 +108,9 @@ fn held_lines(load: Load) -> Text {
 fn gray_section(chosen: Coefficients, input_bits: Size, is_any_held: Bool) -> Text {
   claim result.starts_with("Gray: exact") == pixel.leaves_valid_grays_unchanged(chosen, input_bits)
   claim result.starts_with("Gray: exact\n") == pixel.leaves_every_gray_unchanged(chosen)
+  claim if result.starts_with("Gray: exact") and not pixel.leaves_every_gray_unchanged(chosen) {
+    result.starts_with("Gray: exact for {input_bits}-bit inputs\n")
+  }
 
   one = Integer.from_int(1).shl(chosen.shift)
   proof pixel.sums_decide_gray(chosen, one)
@@ -115,8 +119,13 @@ fn gray_section(chosen: Coefficients, input_bits: Size, is_any_held: Bool) -> Te
     return "Gray: exact\n  Every row adds up to {one}, so equal inputs come out unchanged.\n"
   }
 
+  sums_line = "  The rows add up to {sums[0]}, {sums[1]} and {sums[2]}, where {one} stands for 1.\n"
+  if gray.is_exact(chosen, input_bits) {
+    return "Gray: exact for {input_bits}-bit inputs\n" + sums_line
+  }
+
   "Gray: the whites differ\n"
-    + "  The rows add up to {sums[0]}, {sums[1]} and {sums[2]}, where {one} stands for 1.\n"
+    + sums_line
     + if is_any_held { "" } else { "  Each is the nearest sum to the source's white.\n" }
 }
 

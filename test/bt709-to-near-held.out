@@ -22,7 +22,7 @@ Integer matrix, in signed 12-bit words
   Held at 2047 in place of 2048: green out, green in
   Held at 2047 in place of 2050: blue out, blue in
 
-Gray: the whites differ
+Gray: exact for 10-bit inputs
   The rows add up to 2047, 2047 and 2047, where 2048 stands for 1.
 
 Worst error: at most 2.015 output codes

@@ -1,0 +1,13 @@
+test "gray is exact just if trying every valid gray finds no change" {
+  shift = each(0..=5)
+  input_bits = each(1..=5)
+  channel = each(0..3)
+  one = 1 << shift
+  for sum in -1..=2 * one + 1 {
+    var rows = [vector.of([one, 0, 0]), vector.of([0, one, 0]), vector.of([0, 0, one])]
+    rows[channel] = vector.of([sum - 2, 5, -3])
+    outputs = List.filled_by(1 << input_bits, level => (sum * level + one / 2) >> shift)
+    expect is_exact(Coefficients { rows, shift }, input_bits)
+      == (outputs == List.filled_by(1 << input_bits, level => level))
+  }
+}
