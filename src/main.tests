@@ -20,6 +20,7 @@ const bt709_to_near_held: [u8] = embed "../test/bt709-to-near-held.out"
 const bt709_fitted_to_near_held: [u8] = embed "../test/bt709-fitted-to-near-held.out"
 const p3_to_bt709_held: [u8] = embed "../test/p3-to-bt709-held.out"
 const bt709_to_warm: [u8] = embed "../test/bt709-to-warm.out"
+const bt2020_to_close_held: [u8] = embed "../test/bt2020-to-close-held.out"
 
 // A measured television, which still needs a line for its white.
 const measured_primaries = "red 0.6712 0.3141\ngreen 0.2741 0.6533\nblue 0.1522 0.0531\n"
@@ -36,6 +37,7 @@ fn with_tool(scene: fn()) {
     write_file("2020", bt2020)
     write_file("p3", dci_p3)
     write_file("cool", "{measured_primaries}white 0.2851 0.2932\n")
+    write_file("close", "{bt709_primaries}white 0.31271 0.32902\n")
     write_file("ruby", ruby)
     scene()
   })
@@ -503,7 +505,9 @@ test "with fit, held rows that all add up to 0 give white no coordinates" with s
     write_file("from", "red 0.8 0.4\ngreen 0.2 0.6\nblue 0.2 0.1\nwhite 0.3 0.35\n")
     report = run_command("from 709 --bits 2 --white fit --shift 10").stdout
     expect report.contains("\n  The integer matrix turns white to black, which has no x or y.\n\n")
-    expect report.contains("\n  The rows add up to 0, 0 and 0, where 1024 stands for 1.\n\n")
+    expect report.contains(
+      "\n  The rows add up to 0, 0 and 0, where 1024 stands for 1.\n  With nothing held, "
+    )
   })
 }
 
@@ -518,5 +522,15 @@ test "gray is exact for the inputs' size if no valid gray changes" with scenario
       .contains("\nGray: exact for 9-bit inputs\n")
     expect run_command("709 warm --bits 12 --input-bits 10").stdout
       .contains("\nGray: the whites differ\n")
+  })
+}
+
+test "a tint from holding isn't blamed on the whites alone" with scenarios {
+  with_tool(() => {
+    expect run_command("2020 close --bits 12 --input-bits 10 --shift 11")
+      == CommandResult { stdout: bt2020_to_close_held.utf8_lossy() }
+
+    unheld = run_command("2020 close --bits 13 --input-bits 10 --shift 11").stdout
+    expect unheld.contains("\nGray: exact\n") and not unheld.contains("held")
   })
 }

@@ -1,5 +1,6 @@
 The whites differ: fitted
   Colors keep their coordinates, at 0.999009 times the brightness.
+  That's the exact matrix, but coefficients are held.
   The integer matrix puts white at x 0.312735, y 0.329048.
 
 Exact matrix, for linear light
@@ -22,8 +23,9 @@ Integer matrix, in signed 12-bit words
   out = (row's sum of coefficient * in, plus 1024) >> 11
   Held at 2047 in place of 2048: blue out, blue in
 
-Gray: the whites differ
+Gray: the whites differ, and coefficients are held
   The rows add up to 2045, 2046 and 2047, where 2048 stands for 1.
+  With nothing held, they'd add up to 2045, 2046 and 2048.
 
 Worst error: at most 0.9996 output codes
   Before the shift rounds, it's 0.4996, in blue out for the input 0 0 1023.

@@ -1,5 +1,6 @@
 The whites differ: kept
   Colors keep their coordinates. See --white for the other choices.
+  That's the exact matrix, but coefficients are held.
 
 Exact matrix, for linear light
                       red in           green in            blue in

@@ -1,5 +1,6 @@
 The whites differ: kept
   Colors keep their coordinates. See --white for the other choices.
+  That's the exact matrix, but coefficients are held.
 
 Exact matrix, for linear light
                             red in               green in             blue in
@@ -24,8 +25,9 @@ Integer matrix, in signed 8-bit words
   Held at 127 in place of 1113: green out, green in
   Held at 127 in place of 977: blue out, blue in
 
-Gray: the whites differ
+Gray: the whites differ, and coefficients are held
   The rows add up to -1, 88 and 25, where 1024 stands for 1.
+  With nothing held, they'd add up to 907, 1074 and 875.
 
 Worst error: at most 254.7 output codes
   Before the shift rounds, it's 254.2, in red out for the input 255 0 0.
