@@ -13,6 +13,8 @@ pub type Shift = Int where 0 <= it <= max_shift
 // `chosen` is what the chip gets. It differs from `rounded` just where a coefficient is held.
 pub data Load { chosen: Coefficients, rounded: Coefficients }
 
+pub fn Load.is_any_held(self) -> Bool { @chosen.rows != @rounded.rows }
+
 pub type Harm = change | clip
 
 // What holding would do to gray. In a word of `needed_bits`, nothing would be held at this shift.

@@ -29,12 +29,11 @@ pub fn text(plan: Plan, target: Panel, load: Load, bits: WordSize, input_bits: S
 
   exact = plan.exact
   chosen = load.chosen
-  held = held_lines(load)
   sections = [
     exact_section(exact),
     decimal_section(exact),
-    integer_section(chosen, bits) + held,
-    gray_section(chosen, input_bits, is_any_held: not held.is_empty()),
+    integer_section(chosen, bits) + held_lines(load),
+    gray_section(load, input_bits),
     error_section(exact, chosen, input_bits),
     accumulator_section(chosen, input_bits),
     gamut_section(exact),
@@ -42,17 +41,22 @@ pub fn text(plan: Plan, target: Panel, load: Load, bits: WordSize, input_bits: S
 
   body = sections.join("\n")
   prove body.starts_with("Exact")
-  whites_section(plan, target, chosen) + body
+  whites_section(plan, target, load) + body
 }
 
 // This includes the blank line after it, since a shared white gets neither.
-fn whites_section(plan: Plan, target: Panel, chosen: Coefficients) -> Text {
-  proved require chip.protects_gray(chosen, plan.treatment)
+fn whites_section(plan: Plan, target: Panel, load: Load) -> Text {
+  proved require chip.protects_gray(load.chosen, plan.treatment)
   claim match plan.treatment {
     :shared => result == ""
     :kept => result.starts_with("The whites differ: kept\n")
     :adapted => result.starts_with("The whites differ: adapted\n")
     :fitted(_) => result.starts_with("The whites differ: fitted\n")
+  }
+
+  // What it says of colors is about the exact matrix, which held integers can be far from.
+  claim if plan.treatment is not :shared and load.is_any_held() {
+    result.contains("  That's the exact matrix, but coefficients are held.\n")
   }
 
   match plan.treatment {
@@ -62,7 +66,7 @@ fn whites_section(plan: Plan, target: Panel, chosen: Coefficients) -> Text {
     :adapted => "The whites differ: adapted\n"
       + "  The source's white becomes the target's, by the Bradford transform.\n\n"
     :fitted(factor) => {
-      white = match whites.integer_white(chosen, target) {
+      white = match whites.integer_white(load.chosen, target) {
         some((x, y)) => "puts white at x {x.to_fixed(6)}, y {y.to_fixed(6)}"
         none => "turns white to black, which has no x or y"
       }
@@ -89,7 +93,7 @@ fn integer_section(chosen: Coefficients, bits: Size) -> Text {
 }
 
 fn held_lines(load: Load) -> Text {
-  claim result.is_empty() == (load.chosen.rows == load.rounded.rows)
+  claim result.is_empty() == not load.is_any_held()
 
   var lines = ""
   for row, output in channel_names {
@@ -105,13 +109,21 @@ fn held_lines(load: Load) -> Text {
   lines
 }
 
-fn gray_section(chosen: Coefficients, input_bits: Size, is_any_held: Bool) -> Text {
-  claim result.starts_with("Gray: exact") == pixel.leaves_valid_grays_unchanged(chosen, input_bits)
-  claim result.starts_with("Gray: exact\n") == pixel.leaves_every_gray_unchanged(chosen)
-  claim if result.starts_with("Gray: exact") and not pixel.leaves_every_gray_unchanged(chosen) {
+fn gray_section(load: Load, input_bits: Size) -> Text {
+  spec is_always_exact = pixel.leaves_every_gray_unchanged(load.chosen)
+  spec is_exact = pixel.leaves_valid_grays_unchanged(load.chosen, input_bits)
+  claim result.starts_with("Gray: exact") == is_exact
+  claim result.starts_with("Gray: exact\n") == is_always_exact
+  claim if is_exact and not is_always_exact {
     result.starts_with("Gray: exact for {input_bits}-bit inputs\n")
   }
 
+  // The whites alone are blamed just for a tint that holding has no part in.
+  claim result.starts_with("Gray: the whites differ\n") == (not is_exact and not load.is_any_held())
+  claim result.starts_with("Gray: the whites differ, and coefficients are held\n")
+    == (not is_exact and load.is_any_held())
+
+  chosen = load.chosen
   one = Integer.from_int(1).shl(chosen.shift)
   proof pixel.sums_decide_gray(chosen, one)
   sums = chosen.rows.map(row => vector.sum(row))
@@ -126,7 +138,7 @@ fn gray_section(chosen: Coefficients, input_bits: Size, is_any_held: Bool) -> Te
 
   "Gray: the whites differ\n"
     + sums_line
-    + if is_any_held { "" } else { "  Each is the nearest sum to the source's white.\n" }
+    + if load.is_any_held() { "" } else { "  Each is the nearest sum to the source's white.\n" }
 }
 
 // From the measurements to the words: the report never says that a shared white differs.
@@ -137,14 +149,13 @@ pub proof fn shared_white_is_called_exact(
   bits: WordSize,
   wired_shift: Shift?,
   input_bits: Size,
-  is_any_held: Bool,
 ) {
   require panel.is_same_point(source.white, target.white)
   claim if Panel(source) returns from
       and Panel(target) returns to
       and whites.plan(from, to, choice) returns plan
       and chip.load(plan, bits, wired_shift) returns load {
-    gray_section(load.chosen, input_bits, is_any_held).starts_with("Gray: exact\n")
+    gray_section(load, input_bits).starts_with("Gray: exact\n")
   }
 
   if Panel(source) returns from

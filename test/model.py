@@ -180,9 +180,16 @@ def check_report(report, exact, must_keep_gray, bits, input_bits, wired_shift):
         assert all(output(at, [level] * 3) == level for at in range(3) for level in levels)
     elif not changes_a_valid_gray(chosen, shift, input_bits):
         assert gray.splitlines() == [f"Gray: exact for {input_bits}-bit inputs", sums_line]
+    elif held:
+        unheld_sums = [sum(best_row(row, shift)) for row in exact]
+        assert gray.splitlines() == [
+            "Gray: the whites differ, and coefficients are held",
+            sums_line,
+            "  With nothing held, they'd add up to {}, {} and {}.".format(*unheld_sums),
+        ]
     else:
-        nearest = [] if held else ["  Each is the nearest sum to the source's white."]
-        assert gray.splitlines() == ["Gray: the whites differ", sums_line, *nearest]
+        nearest = "  Each is the nearest sum to the source's white."
+        assert gray.splitlines() == ["Gray: the whites differ", sums_line, nearest]
 
     def drift(channel, pixel):
         return abs(Fraction(dot(chosen[channel], pixel), 2**shift) - dot(exact[channel], pixel))
@@ -313,6 +320,10 @@ def check(source, target, bits, input_bits, choice, shift=None):
     assert (run.returncode, run.stderr) == (0, "")
     whites, report = (None, run.stdout) if shares_white else run.stdout.split("\n\n", 1)
     check_report(report, exact, treatment in ["shared white", "adapt"], bits, input_bits, shift)
+    if "Held at" in report and not shares_white:
+        lines = whites.split("\n")
+        assert lines[2:3] == ["  That's the exact matrix, but coefficients are held."]
+        whites = "\n".join(lines[:2] + lines[3:])
     if treatment == "keep":
         assert whites == (
             "The whites differ: kept\n"
