@@ -37,6 +37,8 @@ up for what's held.
 15. With any choice and any shift, rules 3, 4, 5, 7 and 8 are true of the matrices that are printed,
     held or not.
 16. A report made with `--shift N` has just that shift.
+17. When anything is held, a tint is never blamed on the whites alone, and the part on the whites
+    says that it's about the exact matrix.
 
 ## Other rules
 - With `keep`, which is the default, both whites count as equally bright, and gray keeps the

@@ -117,6 +117,13 @@ word is held at the nearer end of the word's range, as a chip's register would h
 The parts on gray, the worst error and the accumulator, and `fit`'s x and y, are worked out from the
 integers that are printed. The exact matrix and the missing colors don't depend on the shift.
 
+When anything is held, the part on the whites has "That's the exact matrix, but coefficients are
+held." as its third line. If a valid gray changes too, the part on gray shows what holding did:
+
+    Gray: the whites differ, and coefficients are held
+      The rows add up to 1567, 1968 and 1750, where 2048 stands for 1.
+      With nothing held, they'd add up to 1815, 2147 and 1750.
+
 Holding never gets to spoil a gray that's promised. With a shared white or `adapt`, the shift is
 refused if a held row doesn't add up to 2^N. With `fit`, it's refused if one adds up to less than 0
 or more than 2^N.
@@ -205,9 +212,12 @@ may be refused though all of your own grays would come out unchanged.
 - The report calls gray exact just when every valid gray comes out unchanged, and so always for a
   shared white. It says plain "Gray: exact" just when grays of any size do, and otherwise names the
   inputs' size.
+- When a valid gray changes, the heading is "Gray: the whites differ" if nothing is held, and adds
+  "and coefficients are held" if anything is.
 
 **The report**
-- It begins "The whites differ" just when they do. That part's heading names the choice.
+- It begins "The whites differ" just when they do. That part's heading names the choice, and if
+  anything is held, the part says so.
 - No output for a valid input is further from the exact one than the figure that follows "at most".
 - The channel and input that are found are the worst before the shift, and that error is exact. The
   "at most" figure is that error plus half a code, or plus nothing at a shift of 0, rounded up by no

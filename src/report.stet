@@ -44,6 +44,8 @@ pub fn text(plan: Plan, target: Panel, load: Load, bits: WordSize, input_bits: S
   whites_section(plan, target, load) + body
 }
 
+const held_caveat = "  That's the exact matrix, but coefficients are held.\n"
+
 // This includes the blank line after it, since a shared white gets neither.
 fn whites_section(plan: Plan, target: Panel, load: Load) -> Text {
   proved require chip.protects_gray(load.chosen, plan.treatment)
@@ -55,27 +57,34 @@ fn whites_section(plan: Plan, target: Panel, load: Load) -> Text {
   }
 
   // What it says of colors is about the exact matrix, which held integers can be far from.
-  claim if plan.treatment is not :shared and load.is_any_held() {
-    result.contains("  That's the exact matrix, but coefficients are held.\n")
-  }
+  claim if plan.treatment is not :shared and load.is_any_held() { result.contains(held_caveat) }
 
-  match plan.treatment {
-    :shared => ""
+  opening = match plan.treatment {
+    :shared => return ""
     :kept => "The whites differ: kept\n"
-      + "  Colors keep their coordinates. See --white for the other choices.\n\n"
+      + "  Colors keep their coordinates. See --white for the other choices.\n"
     :adapted => "The whites differ: adapted\n"
-      + "  The source's white becomes the target's, by the Bradford transform.\n\n"
-    :fitted(factor) => {
-      white = match whites.integer_white(load.chosen, target) {
-        some((x, y)) => "puts white at x {x.to_fixed(6)}, y {y.to_fixed(6)}"
-        none => "turns white to black, which has no x or y"
-      }
-
-      "The whites differ: fitted\n"
-        + "  Colors keep their coordinates, at {factor.to_fixed(6)} times the brightness.\n"
-        + "  The integer matrix {white}.\n\n"
-    }
+      + "  The source's white becomes the target's, by the Bradford transform.\n"
+    :fitted(factor) => "The whites differ: fitted\n"
+      + "  Colors keep their coordinates, at {factor.to_fixed(6)} times the brightness.\n"
   }
+
+  caveat = if load.is_any_held() { held_caveat } else { "" }
+  white = if plan.treatment is :fitted(_) { fitted_white_line(load.chosen, target) } else { "" }
+  section = opening + caveat + white + "\n"
+  prove appears_at(section, caveat, opening.size)
+  section
+}
+
+fn fitted_white_line(chosen: Coefficients, target: Panel) -> Text {
+  proved require every row in chosen.rows { vector.total(row) >= 0 }
+
+  white = match whites.integer_white(chosen, target) {
+    some((x, y)) => "puts white at x {x.to_fixed(6)}, y {y.to_fixed(6)}"
+    none => "turns white to black, which has no x or y"
+  }
+
+  "  The integer matrix {white}.\n"
 }
 
 fn exact_section(exact: Matrix) -> Text {
@@ -110,18 +119,16 @@ fn held_lines(load: Load) -> Text {
 }
 
 fn gray_section(load: Load, input_bits: Size) -> Text {
-  spec is_always_exact = pixel.leaves_every_gray_unchanged(load.chosen)
-  spec is_exact = pixel.leaves_valid_grays_unchanged(load.chosen, input_bits)
-  claim result.starts_with("Gray: exact") == is_exact
-  claim result.starts_with("Gray: exact\n") == is_always_exact
-  claim if is_exact and not is_always_exact {
-    result.starts_with("Gray: exact for {input_bits}-bit inputs\n")
-  }
-
   // The whites alone are blamed just for a tint that holding has no part in.
-  claim result.starts_with("Gray: the whites differ\n") == (not is_exact and not load.is_any_held())
-  claim result.starts_with("Gray: the whites differ, and coefficients are held\n")
-    == (not is_exact and load.is_any_held())
+  claim if pixel.leaves_every_gray_unchanged(load.chosen) {
+    result.starts_with("Gray: exact\n")
+  } else if pixel.leaves_valid_grays_unchanged(load.chosen, input_bits) {
+    result.starts_with("Gray: exact for {input_bits}-bit inputs\n")
+  } else if load.is_any_held() {
+    result.starts_with("Gray: the whites differ, and coefficients are held\n")
+  } else {
+    result.starts_with("Gray: the whites differ\n")
+  }
 
   chosen = load.chosen
   one = Integer.from_int(1).shl(chosen.shift)
@@ -136,9 +143,14 @@ fn gray_section(load: Load, input_bits: Size) -> Text {
     return "Gray: exact for {input_bits}-bit inputs\n" + sums_line
   }
 
-  "Gray: the whites differ\n"
-    + sums_line
-    + if load.is_any_held() { "" } else { "  Each is the nearest sum to the source's white.\n" }
+  if load.is_any_held() {
+    [red, green, blue] = whites.row_sums(load.rounded.rows)
+    return "Gray: the whites differ, and coefficients are held\n"
+      + sums_line
+      + "  With nothing held, they'd add up to {red}, {green} and {blue}.\n"
+  }
+
+  "Gray: the whites differ\n" + sums_line + "  Each is the nearest sum to the source's white.\n"
 }
 
 // From the measurements to the words: the report never says that a shared white differs.
