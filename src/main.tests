@@ -21,6 +21,8 @@ const bt709_fitted_to_near_held: [u8] = embed "../test/bt709-fitted-to-near-held
 const p3_to_bt709_held: [u8] = embed "../test/p3-to-bt709-held.out"
 const bt709_to_warm: [u8] = embed "../test/bt709-to-warm.out"
 const bt2020_to_close_held: [u8] = embed "../test/bt2020-to-close-held.out"
+const bt709_to_bt709_held: [u8] = embed "../test/bt709-to-bt709-held.out"
+const bt709_adapted_to_close_held: [u8] = embed "../test/bt709-adapted-to-close-held.out"
 
 // A measured television, which still needs a line for its white.
 const measured_primaries = "red 0.6712 0.3141\ngreen 0.2741 0.6533\nblue 0.1522 0.0531\n"
@@ -458,7 +460,8 @@ test "a coefficient that's too large is held, and the report is about what's pri
 test "a shift is refused if holding would change a gray that has to be kept" with scenarios {
   arguments = each(
     "2020 709 --white {each(whites.Choice.all).name}",
-    "709 709 --input-bits 10",
+    "709 709 --input-bits 11 --white {each(whites.Choice.all).name}",
+    "709 close --input-bits 11 --white adapt",
     "p3 709 --white adapt",
   )
 
@@ -500,6 +503,17 @@ test "with fit, a shift is refused if holding would clip gray at either end" wit
   })
 }
 
+test "with fit, that refusal goes by the rows' sums, though no valid gray would clip"
+    with scenarios {
+  with_tool(() => {
+    // Red's row adds up to -1, where 1024 stands for 1, so it takes both valid grays to 0.
+    expect run_command("p3 709 --bits 8 --input-bits 1 --white fit --shift 10") == failure(
+      1,
+      "at a shift of 10 the coefficients need 12 bits, and holding them to 8 would clip gray",
+    )
+  })
+}
+
 test "with fit, held rows that all add up to 0 give white no coordinates" with scenarios {
   with_tool(() => {
     write_file("from", "red 0.8 0.4\ngreen 0.2 0.6\nblue 0.2 0.1\nwhite 0.3 0.35\n")
@@ -532,5 +546,16 @@ test "a tint from holding isn't blamed on the whites alone" with scenarios {
 
     unheld = run_command("2020 close --bits 13 --input-bits 10 --shift 11").stdout
     expect unheld.contains("\nGray: exact\n") and not unheld.contains("held")
+  })
+}
+
+test "a shift isn't refused over grays that are too large for the inputs" with scenarios {
+  options = "--bits 12 --input-bits 10 --shift 11"
+  choice = each(whites.Choice.all)
+  with_tool(() => {
+    expect run_command("709 709 {options} --white {choice.name}")
+      == CommandResult { stdout: bt709_to_bt709_held.utf8_lossy() }
+    expect run_command("709 close {options} --white adapt")
+      == CommandResult { stdout: bt709_adapted_to_close_held.utf8_lossy() }
   })
 }
