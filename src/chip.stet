@@ -2,6 +2,7 @@
 import big { Integer, power }
 import ./coefficients { Coefficients, fits_word, is_rounding_of }
 import ./conversion
+import ./pixel
 import ./vector { Vector, is_negative, total }
 import ./whites { Plan, Treatment }
 import ./word { WordSize }
@@ -29,23 +30,28 @@ pub spec fn is_holding_of(chosen: Coefficients, rounded: Coefficients, bits: Wor
 }
 
 // Whether the integers do with gray what the treatment promises.
-pub spec fn protects_gray(chosen: Coefficients, treatment: Treatment) -> Bool {
+pub spec fn protects_gray(chosen: Coefficients, treatment: Treatment, input_bits: Size) -> Bool {
   match treatment {
-    :shared | :adapted => coefficients.keeps_gray(chosen)
+    :shared | :adapted => pixel.leaves_valid_grays_unchanged(chosen, input_bits)
     :kept => true
     :fitted(_) => every row in chosen.rows { 0 <= total(row) <= power(2, chosen.shift) }
   }
 }
 
 // Uses the wired shift if there is one, and otherwise the largest at which every coefficient fits.
-pub fn load(plan: Plan, bits: WordSize, wired_shift: Shift?) -> Load {
+pub fn load(plan: Plan, bits: WordSize, wired_shift: Shift?, input_bits: Size) -> Load {
   proved require whites.keeps_promise(plan)
   claim terminates
   claim if succeeds {
     is_rounding_of(result.rounded, plan.exact)
       and is_holding_of(result.chosen, result.rounded, bits)
       and fits_word(result.chosen, bits)
-      and protects_gray(result.chosen, plan.treatment)
+      and protects_gray(result.chosen, plan.treatment, input_bits)
+  }
+
+  // Until something is held, a gray that's promised is kept at any size.
+  claim if succeeds and plan.treatment is :shared | :adapted and not result.is_any_held() {
+    coefficients.keeps_gray(result.chosen)
   }
 
   claim if succeeds and wired_shift is some(wired) { result.chosen.shift == wired }
@@ -66,7 +72,7 @@ pub fn load(plan: Plan, bits: WordSize, wired_shift: Shift?) -> Load {
   claim if fails GraySpoiled { harm, shift: named, needed_bits } {
     unheld = coefficients.round_at(plan.exact, named)
     wired_shift == named
-      and not protects_gray(hold(unheld, bits), plan.treatment)
+      and not protects_gray(hold(unheld, bits), plan.treatment, input_bits)
       and (harm is :clip) == (plan.treatment is :fitted(_))
       and needed_bits > bits
       and fits_word(unheld, needed_bits)
@@ -75,13 +81,13 @@ pub fn load(plan: Plan, bits: WordSize, wired_shift: Shift?) -> Load {
 
   // This comes first, since a word that's too small at every shift is refused at a wired one too.
   best = coefficients.choose(plan.exact, bits)
-  proof rounding_protects_gray(best, plan)
+  proof rounding_protects_gray(best, plan, input_bits)
   shift = wired_shift else return Load { chosen: best, rounded: best }
 
   rounded = coefficients.round_at(plan.exact, shift)
-  proof rounding_protects_gray(rounded, plan)
+  proof rounding_protects_gray(rounded, plan, input_bits)
   chosen = hold(rounded, bits)
-  if harm_to_gray(chosen, plan.treatment) is some(harm) {
+  if harm_to_gray(chosen, plan.treatment, input_bits) is some(harm) {
     fail GraySpoiled { harm, shift, needed_bits: coefficients.word_size(rounded) }
   }
 
@@ -104,8 +110,8 @@ fn hold_row(row: Vector, bits: WordSize) -> Vector {
 
 // Rounding keeps what a treatment promises for gray, but holding can move a row's sum by any
 // amount.
-fn harm_to_gray(chosen: Coefficients, treatment: Treatment) -> Harm? {
-  claim (result is none) == protects_gray(chosen, treatment)
+fn harm_to_gray(chosen: Coefficients, treatment: Treatment, input_bits: Size) -> Harm? {
+  claim (result is none) == protects_gray(chosen, treatment, input_bits)
 
   one = Integer.from_int(1).shl(chosen.shift)
   sums = whites.row_sums(chosen.rows)
@@ -116,10 +122,11 @@ fn harm_to_gray(chosen: Coefficients, treatment: Treatment) -> Harm? {
   }
 }
 
-proof fn rounding_protects_gray(rounded: Coefficients, plan: Plan) {
+proof fn rounding_protects_gray(rounded: Coefficients, plan: Plan, input_bits: Size) {
   require whites.keeps_promise(plan), is_rounding_of(rounded, plan.exact)
   require if conversion.rows_add_up_to_one(plan.exact) { coefficients.keeps_gray(rounded) }
-  claim protects_gray(rounded, plan.treatment)
+  claim protects_gray(rounded, plan.treatment, input_bits)
 
+  pixel.sums_decide_gray(rounded, Integer.from_int(1).shl(rounded.shift))
   if plan.treatment is :fitted(_) { whites.rounded_white_just_fits(rounded, plan.exact) }
 }

@@ -75,7 +75,8 @@ fn run(options: Options) {
     fail Failure.refused(white_refusal_reason(refusal, options))
   }
 
-  load = chip.load(plan, options.bits, options.shift) catch e {
+  input_bits = options.input_bits else options.bits
+  load = chip.load(plan, options.bits, options.shift, input_bits) catch e {
     fail Failure.refused(match e {
       coefficients.WordTooSmall(refusal) =>
         "the coefficients need at least {refusal.needed_bits} bits, and --bits is {options.bits}"
@@ -85,7 +86,7 @@ fn run(options: Options) {
     })
   }
 
-  output = report.text(plan, target, load, options.bits, options.input_bits else options.bits)
+  output = report.text(plan, target, load, options.bits, input_bits)
   io.with_stdout(printer => printer(output)) catch e {
     fail Failure.write_failed("the output is incomplete: {e.text()}")
   }

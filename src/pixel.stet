@@ -1,7 +1,7 @@
 // How a television uses the coefficients, as the report tells it to. The command converts no pixels
 // itself, so this is only for claims.
 import big { Integer, power }
-import ./chip { Shift }
+import ./chip { Load, Shift }
 import ./coefficients { Coefficients }
 import ./conversion
 import ./inputs
@@ -37,69 +37,82 @@ pub spec fn leaves_valid_grays_unchanged(chosen: Coefficients, input_bits: Size)
   }
 }
 
-// From the measurements to the pixel: with a shared white, every gray comes out as it went in.
+// Gray is promised for valid inputs, and for those of any size if nothing is held.
+spec fn is_promised(level: Integer, load: Load, input_bits: Size) -> Bool {
+  inputs.is_valid([level, level, level], input_bits) or not load.is_any_held()
+}
+
+// From the measurements to the pixel: with a shared white, such a gray comes out as it went in.
 pub proof fn gray_stays_gray(
   source: Measurements,
   target: Measurements,
   choice: whites.Choice,
   bits: WordSize,
   wired_shift: Shift?,
+  input_bits: Size,
   level: Integer,
 ) {
   require panel.is_same_point(source.white, target.white)
   claim if Panel(source) returns from
       and Panel(target) returns to
       and whites.plan(from, to, choice) returns plan
-      and chip.load(plan, bits, wired_shift) returns load {
-    leaves_gray_unchanged(load.chosen, level)
+      and chip.load(plan, bits, wired_shift, input_bits) returns load {
+    if is_promised(level, load, input_bits) { leaves_gray_unchanged(load.chosen, level) }
   }
 
   if Panel(source) returns from
       and Panel(target) returns to
       and whites.plan(from, to, choice) returns plan
-      and chip.load(plan, bits, wired_shift) returns load {
+      and chip.load(plan, bits, wired_shift, input_bits) returns load {
     conversion.same_point_is_shared(from, to, source.white, target.white)
-    level_is_kept(load.chosen, level)
+    if not load.is_any_held() { level_is_kept(load.chosen, level) }
   }
 }
 
-// With `adapt`, every gray comes out as it went in, whatever the two whites are.
+// With `adapt`, it comes out as it went in, whatever the two whites are.
 pub proof fn adapted_gray_stays_gray(
   source: Panel,
   target: Panel,
   bits: WordSize,
   wired_shift: Shift?,
+  input_bits: Size,
   level: Integer,
 ) {
   claim if whites.plan(source, target, :adapt) returns plan
-      and chip.load(plan, bits, wired_shift) returns load {
-    leaves_gray_unchanged(load.chosen, level)
+      and chip.load(plan, bits, wired_shift, input_bits) returns load {
+    if is_promised(level, load, input_bits) { leaves_gray_unchanged(load.chosen, level) }
   }
 
   if whites.plan(source, target, :adapt) returns plan
-      and chip.load(plan, bits, wired_shift) returns load {
-    level_is_kept(load.chosen, level)
+      and chip.load(plan, bits, wired_shift, input_bits) returns load {
+    if not load.is_any_held() { level_is_kept(load.chosen, level) }
   }
 }
 
-// With `fit`, no gray is clipped: each output is from 0 to the gray's own level.
+// With `fit`, no gray is clipped: each output is from 0 to the gray's own level. If the whites
+// differ, that holds at any size, whatever is held.
 pub proof fn fitted_gray_is_not_clipped(
   source: Panel,
   target: Panel,
   bits: WordSize,
   wired_shift: Shift?,
+  input_bits: Size,
   level: Integer,
   channel: Axis,
 ) {
   require level.value() >= 0
   claim if whites.plan(source, target, :fit) returns plan
-      and chip.load(plan, bits, wired_shift) returns load {
-    0 <= output(load.chosen, channel, [level, level, level]) <= level.value()
+      and chip.load(plan, bits, wired_shift, input_bits) returns load {
+    if is_promised(level, load, input_bits) or not conversion.share_white(source, target) {
+      0 <= output(load.chosen, channel, [level, level, level]) <= level.value()
+    }
   }
 
   if whites.plan(source, target, :fit) returns plan
-      and chip.load(plan, bits, wired_shift) returns load {
-    level_is_not_passed(load.chosen, channel, level)
+      and chip.load(plan, bits, wired_shift, input_bits) returns load {
+    if plan.treatment is :fitted(_) or not load.is_any_held() {
+      level_is_not_passed(load.chosen, channel, level)
+    }
   }
 }
 

@@ -25,7 +25,7 @@ pub fn text(plan: Plan, target: Panel, load: Load, bits: WordSize, input_bits: S
     coefficients.fits_word(load.chosen, bits)
 
   // No report shows integers that spoil gray.
-  proved require chip.protects_gray(load.chosen, plan.treatment)
+  proved require chip.protects_gray(load.chosen, plan.treatment, input_bits)
 
   exact = plan.exact
   chosen = load.chosen
@@ -48,7 +48,10 @@ const held_caveat = "  That's the exact matrix, but coefficients are held.\n"
 
 // This includes the blank line after it, since a shared white gets neither.
 fn whites_section(plan: Plan, target: Panel, load: Load) -> Text {
-  proved require chip.protects_gray(load.chosen, plan.treatment)
+  proved require if plan.treatment is :fitted(_) {
+    every row in load.chosen.rows { vector.total(row) >= 0 }
+  }
+
   claim match plan.treatment {
     :shared => result == ""
     :kept => result.starts_with("The whites differ: kept\n")
@@ -166,17 +169,18 @@ pub proof fn shared_white_is_called_exact(
   claim if Panel(source) returns from
       and Panel(target) returns to
       and whites.plan(from, to, choice) returns plan
-      and chip.load(plan, bits, wired_shift) returns load {
-    gray_section(load, input_bits).starts_with("Gray: exact\n")
+      and chip.load(plan, bits, wired_shift, input_bits) returns load {
+    section = gray_section(load, input_bits)
+    section.starts_with("Gray: exact\n")
+      or (load.is_any_held() and section.starts_with("Gray: exact for {input_bits}-bit inputs\n"))
   }
 
   if Panel(source) returns from
       and Panel(target) returns to
       and whites.plan(from, to, choice) returns plan
-      and chip.load(plan, bits, wired_shift) returns load {
-    prove every level: Integer { pixel.leaves_gray_unchanged(load.chosen, level) } by {
-      pixel.gray_stays_gray(source, target, choice, bits, wired_shift, level)
-    }
+      and chip.load(plan, bits, wired_shift, input_bits) returns load {
+    conversion.same_point_is_shared(from, to, source.white, target.white)
+    pixel.sums_decide_gray(load.chosen, Integer.from_int(1).shl(load.chosen.shift))
   }
 }
 

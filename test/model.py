@@ -112,12 +112,12 @@ def changes_a_valid_gray(rows, shift, input_bits):
     return any((dot(row, [level] * 3) + half) >> shift != level for level in levels for row in rows)
 
 
-def harm_to_gray(rows, shift, treatment):
-    """What the rows do to a bright gray that this treatment rules out, or None."""
-    level = 2 ** (shift + 8) - 1
-    outputs = [(dot(row, [level] * 3) + 2**shift // 2) >> shift for row in rows]
-    if treatment in ["shared white", "adapt"] and outputs != [level] * 3:
+def harm_to_gray(rows, shift, input_bits, treatment):
+    """What the rows do to gray that this treatment rules out, or None."""
+    if treatment in ["shared white", "adapt"] and changes_a_valid_gray(rows, shift, input_bits):
         return "change"
+    level = 2 ** (shift + 8) - 1  # For fit, a gray counts even if it's too large for the inputs.
+    outputs = [(dot(row, [level] * 3) + 2**shift // 2) >> shift for row in rows]
     if treatment == "fit" and not all(0 <= output <= level for output in outputs):
         return "clip"
     return None
@@ -175,7 +175,7 @@ def check_report(report, exact, must_keep_gray, bits, input_bits, wired_shift):
     levels = {0, 1, full // 2, full, random.randint(0, full)}
     sums = [sum(row) for row in chosen]
     sums_line = "  The rows add up to {}, {} and {}, where {} stands for 1.".format(*sums, 2**shift)
-    if must_keep_gray or sums == [2**shift] * 3:
+    if (must_keep_gray and not held) or sums == [2**shift] * 3:
         assert gray.startswith("Gray: exact") and f"adds up to {2**shift}," in gray
         assert all(output(at, [level] * 3) == level for at in range(3) for level in levels)
     elif not changes_a_valid_gray(chosen, shift, input_bits):
@@ -307,7 +307,9 @@ def check(source, target, bits, input_bits, choice, shift=None):
         assert (run.returncode, run.stdout) == (1, "") and f"at least {needed} bits" in run.stderr
         return "word too small"
 
-    if shift is not None and (harm := harm_to_gray(held_rows(exact, shift, bits), shift, treatment)):
+    if shift is not None and (
+        harm := harm_to_gray(held_rows(exact, shift, bits), shift, input_bits, treatment)
+    ):
         rounded = [c for row in exact for c in best_row(row, shift)]
         needed = next(size for size in itertools.count(bits) if all(fits(c, size) for c in rounded))
         assert (run.returncode, run.stdout) == (1, "")
@@ -417,7 +419,9 @@ def main():
     for _ in range(300):
         _, _, bits, _ = case = close_case()
         kinds.update(check_each_choice(case, random.choice([None, bits - 1])))
-    wanted = {f"{kind}, exact for its inputs" for kind in ["keep", "fit", "keep, held", "fit, held"]}
+    exact_kinds = ["keep", "fit"] + [f"{kind}, held" for kind in CHOICES + ["shared white"]]
+    wanted = {f"{kind}, exact for its inputs" for kind in exact_kinds}
+    wanted |= {"shared white, spoiled", "adapt, spoiled"}
     assert wanted <= set(kinds), f"some kind of case never came up: {kinds}"
 
     for bits in [12, 4096]:
