@@ -1,37 +1,27 @@
 # Notes
 
 ## Open questions
-**What should `--shift` do when holding a coefficient would spoil gray?** Its ticket says to hold
-any that's too large, but doesn't name rules 2, 12 and 13, which holding can break. BT.2020 to
-BT.709 at `--bits 12 --shift 11` would have rows that add up to 694, 1775 and 1804, so gray would
-turn cyan though the white is shared. The rules win for now, and just those runs are refused:
-- With a shared white or `adapt`, if a held row doesn't add up to 2^shift.
-- With `fit`, if a held row adds up to less than 0 or more than 2^shift.
-
-Like "Gray: exact", this goes by the rows' sums, and so by grays of every size, whatever
-`--input-bits` is. A panel converted to itself at `--bits 12 --shift 11` is therefore refused too.
-Its rows of 2047 would tint nothing, but would dim the grays above 1024, which rules 12 and 14
-forbid. The owner could instead let these reports out with a warning, or have the rest of a row make
-up for what's held.
+None.
 
 ## Rules that must always hold
 1. With `--white keep`, or a shared white, the exact matrix makes the target give off the same light
    as the source. With `adapt`, it's that light after the Bradford transform. With `fit`, it's that
    light times one factor above 0, so every color keeps its coordinates. Nothing is rounded.
-2. When two panels share a white, equal inputs always give exactly equal outputs.
+2. When two panels share a white, every valid gray comes out exactly as it went in. If nothing is
+   held, so does a gray of any size. A valid gray has three equal inputs that fit the input size.
 3. Every coefficient fits the word.
 4. No valid input overflows the stated accumulator.
 5. No valid input is further off than the stated worst error.
 6. Primaries on one line, or a white outside their triangle, are refused with the reason.
 7. A color that's listed really can't be shown, and if none is listed, every source color can be.
-8. The report calls gray exact, in either form, just when every valid gray comes out unchanged. A
-   valid gray has three equal inputs that fit the input size. Plain "Gray: exact" is for grays of
-   any size.
+8. The report calls gray exact, in either form, just when every valid gray comes out unchanged. Plain
+   "Gray: exact" is for grays of any size.
 9. A number in a panel's file is read with exactly the value that it's written with.
 10. No report is ever made from a coordinate outside -2 to 2.
 11. No panel's file or word size, however large, makes the command crash or read without end.
-12. With `adapt`, every gray comes out exactly as it went in, whatever the two whites are.
-13. With `fit`, no gray is clipped: each output is from 0 to the gray's own level.
+12. With `adapt`, gray is kept as in rule 2, whatever the two whites are.
+13. With `fit`, no gray is clipped: each output is from 0 to the gray's own level. That's for grays
+    of any size if the whites differ, and for those of rule 2 if they don't.
 14. When the whites have equal values, all three choices give the same answer, with no part on the
     whites and no refusal of them.
 15. With any choice and any shift, rules 3, 4, 5, 7 and 8 are true of the matrices that are printed,
@@ -65,6 +55,7 @@ up for what's held.
   numbers that would lose the most by rounding down are rounded up, and the leftmost first in a tie.
 - With `--shift`, a rounded number that doesn't fit is held at the nearer end of the word's range,
   and the rest of its row is left as it was rounded.
+- A shift at which holding would break rule 2, 12 or 13 is refused, and never let out with a warning.
 - A shift that's refused for gray's sake is told the word size at which nothing would be held, even
   if that's above 4096.
 - With `fit`, held rows may all add up to 0. The report then says that white comes out black, in

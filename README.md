@@ -73,9 +73,9 @@ green 4.856% above full:
       Colors keep their coordinates. See --white for the other choices.
 
 **`--white adapt`** makes the source's white come out as the target's, by the linear Bradford
-transform. Use it when gray should be the panel's own, at full brightness. Every gray comes out
-exactly as it went in, and the other colors' coordinates move with the white. A white is refused if
-one of its three Bradford responses isn't above 0, which takes a strongly colored one.
+transform. Use it when gray should be the panel's own, at full brightness. Every valid gray
+comes out exactly as it went in, and the other colors' coordinates move with the white. A white is
+refused if one of its three Bradford responses isn't above 0, which takes a strongly colored one.
 
     out/keepgray panels/dci-p3.txt panels/bt709.txt --bits 12 --white adapt
 
@@ -125,8 +125,8 @@ held." as its third line. If a valid gray changes too, the part on gray shows wh
       With nothing held, they'd add up to 1815, 2147 and 1750.
 
 Holding never gets to spoil a gray that's promised. With a shared white or `adapt`, the shift is
-refused if a held row doesn't add up to 2^N. With `fit`, it's refused if one adds up to less than 0
-or more than 2^N.
+refused just if a valid gray would change, so the answer can depend on `--input-bits`. With `fit` and
+whites that differ, it's refused if a held row adds up to less than 0 or more than 2^N.
 
     out/keepgray panels/bt2020.txt panels/bt709.txt --bits 12 --shift 11
 
@@ -201,14 +201,15 @@ integers follow it only to within the worst error, which can be hundreds of code
 
 **Gray**
 
-"Every gray" means grays of any size, even those that are too large for `--input-bits`. So a shift
-may be refused though all of your own grays would come out unchanged.
-- With a shared white or `adapt`, every gray comes out exactly as it went in, on all three outputs.
-- With `fit`, no gray is clipped: each output is from 0 to the gray's level. Holding may still tint
-  it badly, as it may with `keep` when the whites differ.
+Outputs are taken before any clipping.
+- With a shared white or `adapt`, every valid gray comes out exactly as it went in, on all three
+  outputs. If nothing is held, so does a gray of any size.
+- With `fit` and whites that differ, no gray of any size is clipped: each output is from 0 to the
+  gray's level. Holding may still tint it badly, as it may with `keep`.
 - Rounding alone never breaks those two rules. Holding can, so they're checked on every call with
-  `--shift N`. It's refused just if a held row's sum isn't 2^N for the first rule, or isn't from 0
-  to 2^N for the second. The word size that's named is the smallest at which nothing would be held.
+  `--shift N`. It's refused just if a valid gray would change for the first rule, or a held row's sum
+  isn't from 0 to 2^N for the second. The word size that's named is the smallest at which nothing
+  would be held.
 - The report calls gray exact just when every valid gray comes out unchanged, and so always for a
   shared white. It says plain "Gray: exact" just when grays of any size do, and otherwise names the
   inputs' size.

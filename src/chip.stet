@@ -2,6 +2,7 @@
 import big { Integer, power }
 import ./coefficients { Coefficients, fits_word, is_rounding_of }
 import ./conversion
+import ./gray
 import ./pixel
 import ./vector { Vector, is_negative, total }
 import ./whites { Plan, Treatment }
@@ -87,6 +88,7 @@ pub fn load(plan: Plan, bits: WordSize, wired_shift: Shift?, input_bits: Size) -
   rounded = coefficients.round_at(plan.exact, shift)
   proof rounding_protects_gray(rounded, plan, input_bits)
   chosen = hold(rounded, bits)
+  proof pixel.sums_keep_valid_grays(chosen, input_bits)
   if harm_to_gray(chosen, plan.treatment, input_bits) is some(harm) {
     fail GraySpoiled { harm, shift, needed_bits: coefficients.word_size(rounded) }
   }
@@ -112,11 +114,12 @@ fn hold_row(row: Vector, bits: WordSize) -> Vector {
 // amount.
 fn harm_to_gray(chosen: Coefficients, treatment: Treatment, input_bits: Size) -> Harm? {
   claim (result is none) == protects_gray(chosen, treatment, input_bits)
+  claim if result is some(harm) { (harm is :clip) == (treatment is :fitted(_)) }
 
   one = Integer.from_int(1).shl(chosen.shift)
   sums = whites.row_sums(chosen.rows)
   match treatment {
-    :shared | :adapted if sums.any(sum => sum.compare(one) != 0) => :change
+    :shared | :adapted if not gray.is_exact(chosen, input_bits) => :change
     :fitted(_) if sums.any(sum => is_negative(sum) or sum.compare(one) > 0) => :clip
     :shared | :kept | :adapted | :fitted(_) => none
   }
@@ -127,6 +130,6 @@ proof fn rounding_protects_gray(rounded: Coefficients, plan: Plan, input_bits: S
   require if conversion.rows_add_up_to_one(plan.exact) { coefficients.keeps_gray(rounded) }
   claim protects_gray(rounded, plan.treatment, input_bits)
 
-  pixel.sums_decide_gray(rounded, Integer.from_int(1).shl(rounded.shift))
+  pixel.sums_keep_valid_grays(rounded, input_bits)
   if plan.treatment is :fitted(_) { whites.rounded_white_just_fits(rounded, plan.exact) }
 }

@@ -137,6 +137,12 @@ pub proof fn sums_decide_gray(chosen: Coefficients, one: Integer) {
   }
 }
 
+pub proof fn sums_keep_valid_grays(chosen: Coefficients, input_bits: Size) {
+  claim if coefficients.keeps_gray(chosen) { leaves_valid_grays_unchanged(chosen, input_bits) }
+
+  sums_decide_gray(chosen, Integer.from_int(1).shl(chosen.shift))
+}
+
 proof fn level_is_kept(chosen: Coefficients, level: Integer) {
   require coefficients.keeps_gray(chosen)
   claim leaves_gray_unchanged(chosen, level)

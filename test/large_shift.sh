@@ -21,3 +21,12 @@ code=0
 "$PROGRAM" source target --bits 4096 --shift 4096 --white adapt > out 2> err || code=$?
 [ "$code" = 1 ]
 grep -q 'need 4098 bits, and holding them to 4096 would change gray$' err
+
+# Held, each row is 1 short of 2^4095, which changes no gray of 4094 bits but does one of 4095.
+"$PROGRAM" target target --bits 4096 --shift 4095 --input-bits 4094 > out
+grep -qx 'Gray: exact for 4094-bit inputs' out
+
+code=0
+"$PROGRAM" target target --bits 4096 --shift 4095 --input-bits 4095 > out 2> err || code=$?
+[ "$code" = 1 ]
+grep -q 'need 4097 bits, and holding them to 4096 would change gray$' err
