@@ -419,8 +419,17 @@ test "a wired shift that the command would have picked changes nothing" with sce
 
 test "a word that's too small at every shift is refused at a wired one too" with scenarios {
   with_tool(() => {
-    expect run_command("p3 709 --bits 1 --shift {each(0, 4, 4096)}")
-      == failure(1, "the coefficients need at least 2 bits, and --bits is 1")
+    (shift, needed) = each((0, 2), (4, 6), (4096, 4098))
+    expect run_command("p3 709 --bits 1 --shift {shift}")
+      == failure(1, "at a shift of {shift} the coefficients need {needed} bits, and --bits is 1")
+  })
+}
+
+test "the size that such a word is told gives a report at the wired shift" with scenarios {
+  with_tool(() => {
+    expect run_command("2020 709 --bits 2 --shift 11")
+      == failure(1, "at a shift of 11 the coefficients need 13 bits, and --bits is 2")
+    expect run_command("2020 709 --bits 13 --input-bits 2 --shift 11").exit_code == 0
   })
 }
 
