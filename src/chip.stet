@@ -1,6 +1,6 @@
 // What's loaded into a chip, whose shift may be wired in.
 import big { Integer, power }
-import ./coefficients { Coefficients, fits_word, is_rounding_of }
+import ./coefficients { Coefficients, WordTooSmall, fits_word, is_rounding_of }
 import ./conversion
 import ./gray
 import ./pixel
@@ -63,8 +63,8 @@ pub fn load(plan: Plan, bits: WordSize, wired_shift: Shift?, input_bits: Size) -
   }
 
   // Whether a word is too small doesn't depend on the wired shift.
-  claim if coefficients.choose(plan.exact, bits) fails coefficients.WordTooSmall { needed_bits } {
-    fails coefficients.WordTooSmall { needed_bits: named } and named == needed_bits
+  claim if coefficients.choose(plan.exact, bits) fails WordTooSmall { needed_bits } {
+    fails WordTooSmall { needed_bits: named } and named == needed_bits
   } else {
     succeeds or fails GraySpoiled { .. }
   }
@@ -122,6 +122,26 @@ fn harm_to_gray(chosen: Coefficients, treatment: Treatment, input_bits: Size) ->
     :shared | :adapted if not gray.is_exact(chosen, input_bits) => :change
     :fitted(_) if sums.any(sum => is_negative(sum) or sum.compare(one) > 0) => :clip
     :shared | :kept | :adapted | :fitted(_) => none
+  }
+}
+
+// Whatever a refusal is for, the word size that it names is taken.
+pub proof fn named_size_is_taken(
+  plan: Plan,
+  bits: WordSize,
+  wired_shift: Shift?,
+  input_bits: Size,
+  named: WordSize,
+) {
+  require whites.keeps_promise(plan), not conversion.is_zero(plan.exact)
+  claim if load(plan, bits, wired_shift, input_bits) fails WordTooSmall { needed_bits }
+      and needed_bits == named {
+    load(plan, named, wired_shift, input_bits) succeeds
+  }
+
+  claim if load(plan, bits, wired_shift, input_bits) fails GraySpoiled { needed_bits, .. }
+      and needed_bits == named {
+    load(plan, named, wired_shift, input_bits) succeeds
   }
 }
 

@@ -95,6 +95,11 @@ def all_fit(exact, shift, bits):
     return all(fits(c, bits) for row in exact for c in best_row(row, shift))
 
 
+def size_needed(exact, shift):
+    rounded = [c for row in exact for c in best_row(row, shift)]
+    return next(size for size in itertools.count(1) if all(fits(c, size) for c in rounded))
+
+
 def held_rows(exact, shift, bits):
     ends = [-(2 ** (bits - 1)), 2 ** (bits - 1) - 1]
 
@@ -255,9 +260,12 @@ def check(source, target, bits, input_bits, choice, shift=None):
     options = ["--bits", str(bits), "--input-bits", str(input_bits), "--white", choice]
     if shift is not None:
         options += ["--shift", str(shift)]
-    run = subprocess.run(
-        [os.environ["PROGRAM"], "source", "target", *options], capture_output=True, text=True
-    )
+    command = [os.environ["PROGRAM"], "source", "target", *options]
+    run = subprocess.run(command, capture_output=True, text=True)
+
+    # Whatever a refusal is for, the word size that it names has to give a report.
+    if (named := re.search(r"(\d+) bits", run.stderr)) and int(named[1]) <= 4096:
+        assert subprocess.run([*command, "--bits", named[1]], capture_output=True).returncode == 0
 
     for name, points in [("source", source), ("target", target)]:
         if place := first_out_of_range(points):
@@ -303,18 +311,20 @@ def check(source, target, bits, input_bits, choice, shift=None):
         exact = [[x * factor for x in row] for row in exact]
 
     if not all_fit(exact, 0, bits):
-        needed = next(size for size in itertools.count(bits) if all_fit(exact, 0, size))
-        assert (run.returncode, run.stdout) == (1, "") and f"at least {needed} bits" in run.stderr
+        if shift is None:
+            need = f"the coefficients need at least {size_needed(exact, 0)} bits"
+        else:
+            need = f"at a shift of {shift} the coefficients need {size_needed(exact, shift)} bits"
+        assert (run.returncode, run.stdout) == (1, "")
+        assert run.stderr == f"keepgray: {need}, and --bits is {bits}\n"
         return "word too small"
 
     if shift is not None and (
         harm := harm_to_gray(held_rows(exact, shift, bits), shift, input_bits, treatment)
     ):
-        rounded = [c for row in exact for c in best_row(row, shift)]
-        needed = next(size for size in itertools.count(bits) if all(fits(c, size) for c in rounded))
         assert (run.returncode, run.stdout) == (1, "")
         assert run.stderr == (
-            f"keepgray: at a shift of {shift} the coefficients need {needed} bits,"
+            f"keepgray: at a shift of {shift} the coefficients need {size_needed(exact, shift)} bits,"
             f" and holding them to {bits} would {harm} gray\n"
         )
         return f"{treatment}, spoiled"
