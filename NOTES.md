@@ -29,6 +29,8 @@ None.
 16. A report made with `--shift N` has just that shift.
 17. When anything is held, a tint is never blamed on the whites alone, and the part on the whites
     says that it's about the exact matrix.
+18. A word size that a refusal names, if it's at most 4096, gives a report with the same panels,
+    choice, shift and input size.
 
 ## Other rules
 - With `keep`, which is the default, both whites count as equally bright, and gray keeps the
@@ -49,15 +51,15 @@ None.
 - The worst error is a bound, which allows half a code for the rounding of any shift. So "at most
   0.5" may stand for a panel converted to itself, though no output is off at all.
 - All nine coefficients share one shift. Without `--shift`, it's the largest at which they all fit.
-  It's never negative, so a word that can't hold them at a shift of 0 is refused, with the size that
-  would do, even if that's above 4096, and even with `--shift`.
+  It's never negative, so a word that can't hold them at a shift of 0 is refused, even with
+  `--shift`. It's told the size that would do, even if that's above 4096.
 - A rounded row's sum is the nearest whole number to the exact sum, and the larger in a tie. The
   numbers that would lose the most by rounding down are rounded up, and the leftmost first in a tie.
 - With `--shift`, a rounded number that doesn't fit is held at the nearer end of the word's range,
   and the rest of its row is left as it was rounded.
 - A shift at which holding would break rule 2, 12 or 13 is refused, and never let out with a warning.
-- A shift that's refused for gray's sake is told the word size at which nothing would be held, even
-  if that's above 4096.
+- With `--shift`, a word that's refused, as too small or for gray's sake, is told the smallest size at
+  which nothing would be held, even if a smaller one would give a report.
 - With `fit`, held rows may all add up to 0. The report then says that white comes out black, in
   place of its x and y.
 - The accumulator is always signed, even if no sum is negative, and has room for the half that's

@@ -132,6 +132,11 @@ whites that differ, it's refused if a held row adds up to less than 0 or more th
 
     keepgray: at a shift of 11 the coefficients need 13 bits, and holding them to 12 would change gray
 
+A word that's too small at every shift is refused too, with the smallest size at which nothing
+would be held:
+
+    keepgray: at a shift of 11 the coefficients need 13 bits, and --bits is 2
+
 ## A panel's file
 
 Give the CIE 1931 x and y of each color, in any order. A number is a decimal or a fraction such as
@@ -196,8 +201,10 @@ integers follow it only to within the worst error, which can be hundreds of code
   end of the word's range.
 - With `--shift N`, the shift is N. Without it, the shift is the largest at which the rounded rows
   fit, and nothing is held.
-- A word is refused as too small just if no shift fits, with `--shift` or without, and the size
-  that's offered then is the smallest that would do.
+- A word is refused as too small just if no shift fits, with `--shift` or without. The size that's
+  found then is the smallest at which some shift fits, or with `--shift N`, at which N does.
+- A word size that's found for any refusal, if it's at most 4096, isn't refused with the same
+  panels, choice, shift and input size.
 
 **Gray**
 

@@ -39,6 +39,11 @@ pub spec fn protects_gray(chosen: Coefficients, treatment: Treatment, input_bits
   }
 }
 
+// Whether this is the smallest word in which nothing is held.
+spec fn needs_just(rounded: Coefficients, bits: Int) -> Bool {
+  fits_word(rounded, bits) and not fits_word(rounded, bits - 1)
+}
+
 // Uses the wired shift if there is one, and otherwise the largest at which every coefficient fits.
 pub fn load(plan: Plan, bits: WordSize, wired_shift: Shift?, input_bits: Size) -> Load {
   proved require whites.keeps_promise(plan)
@@ -62,9 +67,12 @@ pub fn load(plan: Plan, bits: WordSize, wired_shift: Shift?, input_bits: Size) -
     succeeds and result.chosen == largest and result.rounded == largest
   }
 
-  // Whether a word is too small doesn't depend on the wired shift.
+  // Whether a word is too small doesn't depend on the wired shift, but the size that it needs does.
   claim if coefficients.choose(plan.exact, bits) fails WordTooSmall { needed_bits } {
-    fails WordTooSmall { needed_bits: named } and named == needed_bits
+    fails WordTooSmall { needed_bits: named } and match wired_shift {
+      some(wired) => needs_just(coefficients.round_at(plan.exact, wired), named)
+      none => named == needed_bits
+    }
   } else {
     succeeds or fails GraySpoiled { .. }
   }
@@ -76,21 +84,26 @@ pub fn load(plan: Plan, bits: WordSize, wired_shift: Shift?, input_bits: Size) -
       and not protects_gray(hold(unheld, bits), plan.treatment, input_bits)
       and (harm is :clip) == (plan.treatment is :fitted(_))
       and needed_bits > bits
-      and fits_word(unheld, needed_bits)
-      and not fits_word(unheld, needed_bits - 1)
+      and needs_just(unheld, needed_bits)
   }
 
-  // This comes first, since a word that's too small at every shift is refused at a wired one too.
-  best = coefficients.choose(plan.exact, bits)
-  proof rounding_protects_gray(best, plan, input_bits)
-  shift = wired_shift else return Load { chosen: best, rounded: best }
+  shift = wired_shift else {
+    best = coefficients.choose(plan.exact, bits)
+    proof rounding_protects_gray(best, plan, input_bits)
+    return Load { chosen: best, rounded: best }
+  }
 
   rounded = coefficients.round_at(plan.exact, shift)
   proof rounding_protects_gray(rounded, plan, input_bits)
+  needed_bits = coefficients.word_size(rounded)
+
+  // A word that's too small at every shift is refused at a wired one too.
+  _ = coefficients.choose(plan.exact, bits) catch _ { fail WordTooSmall { needed_bits } }
+
   chosen = hold(rounded, bits)
   proof pixel.sums_keep_valid_grays(chosen, input_bits)
   if harm_to_gray(chosen, plan.treatment, input_bits) is some(harm) {
-    fail GraySpoiled { harm, shift, needed_bits: coefficients.word_size(rounded) }
+    fail GraySpoiled { harm, shift, needed_bits }
   }
 
   Load { chosen, rounded }

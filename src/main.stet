@@ -78,8 +78,12 @@ fn run(options: Options) {
   input_bits = options.input_bits else options.bits
   load = chip.load(plan, options.bits, options.shift, input_bits) catch e {
     fail Failure.refused(match e {
-      coefficients.WordTooSmall(refusal) =>
-        "the coefficients need at least {refusal.needed_bits} bits, and --bits is {options.bits}"
+      coefficients.WordTooSmall(refusal) => match options.shift {
+        some(shift) => "at a shift of {shift} the coefficients need {refusal.needed_bits} bits, "
+          + "and --bits is {options.bits}"
+        none =>
+          "the coefficients need at least {refusal.needed_bits} bits, and --bits is {options.bits}"
+      }
       chip.GraySpoiled(refusal) =>
         "at a shift of {refusal.shift} the coefficients need {refusal.needed_bits} bits, "
           + "and holding them to {options.bits} would {refusal.harm.name} gray"
