@@ -23,6 +23,7 @@ const bt709_to_warm: [u8] = embed "../test/bt709-to-warm.out"
 const bt2020_to_close_held: [u8] = embed "../test/bt2020-to-close-held.out"
 const bt709_to_bt709_held: [u8] = embed "../test/bt709-to-bt709-held.out"
 const bt709_adapted_to_close_held: [u8] = embed "../test/bt709-adapted-to-close-held.out"
+const bt2020_to_bt709_10_bits: [u8] = embed "../test/bt2020-to-bt709-10-bits.out"
 
 // A measured television, which still needs a line for its white.
 const measured_primaries = "red 0.6712 0.3141\ngreen 0.2741 0.6533\nblue 0.1522 0.0531\n"
@@ -186,6 +187,28 @@ test "a file that can't be read or understood exits with 2" with scenarios {
 
     write_file("typo", "red 0.64 0.33\nred 0.3 0.6")
     expect run_command("709 typo --bits 12") == failure(2, "typo: line 2: red is given twice")
+  })
+}
+
+test "a carriage return alone ends a line, and its comment" with scenarios {
+  with_tool(() => {
+    write_file("cr", bt709.replace("\n", "\r"))
+    expect run_command("2020 cr --bits 10 --input-bits 8")
+      == CommandResult { stdout: bt2020_to_bt709_10_bits.utf8_lossy() }
+  })
+}
+
+test "a line's number counts every kind of ending, and CR LF once" with scenarios {
+  with_tool(() => {
+    write_file(
+      "mixed",
+      "# measured\rred 0.640 0.330\r\n\rgreen 0.300 0.600\nblue 15 0.060\rwhite 0.3127 0.3290\r",
+    )
+    expect run_command("mixed 709 --bits 12") == failure(
+      2,
+      "mixed: line 5: x has to be from -2 to 2 "
+        + "(for other units, write a fraction such as 32000/50000)",
+    )
   })
 }
 
