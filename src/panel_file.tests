@@ -9,6 +9,41 @@ test "order, case, spacing, comments, CR LF and a byte-order mark don't matter" 
   expect parse(concat([messy, "green 0.30 0.60 # 25 ", [u8(0xb0)], "C"])) == parse(plain)
 }
 
+table Ending | bytes: Str {
+  lf         | "\n"
+  cr         | "\r"
+  cr_lf      | "\r\n"
+}
+
+data LineEnd { comment: List<u8>?, ending: Ending }
+
+fn add_line(edit contents: List<u8>, words: Str, end: LineEnd) {
+  contents.extend(words)
+  if end.comment is some(comment) {
+    contents.push('#')
+    contents.extend(comment.filter(byte => byte is not '\n' | '\r'))
+  }
+
+  // Straight after a CR, an LF would be the rest of that ending, and not a line of its own.
+  if contents.last() == '\r' and end.ending is :lf { contents.push(' ') }
+  contents.extend(end.ending.bytes)
+}
+
+test "any mix of endings, comments and blank lines reads the same, and every line counts" (
+  lines: [(List<LineEnd>, LineEnd); 4],
+) {
+  var contents = List<u8>(), count = 0
+  for at, (blanks, end) in lines {
+    for blank in blanks { add_line(edit contents, "", blank) }
+    add_line(edit contents, plain.lines()[at], end)
+    count += blanks.size + 1
+  }
+
+  expect parse(contents) == parse(plain)
+  expect parse(concat([contents, "cyan"])) fails :on_line(number, :wrong_shape)
+    and number == count + 1
+}
+
 test "a mistake is reported with its line" {
   expect parse("# panel 7\n\nred 0.64") fails :on_line(3, :wrong_shape)
   expect parse("red 0.64 0.33 21.3") fails :on_line(1, :wrong_shape)
