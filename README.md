@@ -140,7 +140,8 @@ would be held:
 ## A panel's file
 
 Give the CIE 1931 x and y of each color, in any order. A number is a decimal or a fraction such as
-`1/3`, and every digit is kept. `#` starts a comment. There are three samples in panels/.
+`1/3`, and every digit is kept. `#` starts a comment. A line, and its comment, ends at a line feed, a
+carriage return or the pair CR LF, and a file may mix them. There are three samples in panels/.
 
     # ITU-R BT.709, with a D65 white
     red   0.640  0.330

@@ -55,7 +55,10 @@ pub fn parse(contents: [u8]) -> Measurements {
 
   // Lossy, so that a comment may be in any encoding. Some editors begin with a byte-order mark.
   text = contents.utf8_lossy()
-  read_lines(text.trim_prefix("\u{feff}").lines())
+
+  // `lines` doesn't end a line at a CR alone.
+  with_line_feeds = text.replace("\r\n", "\n").replace("\r", "\n")
+  read_lines(with_line_feeds.trim_prefix("\u{feff}").lines())
 }
 
 fn read_lines(lines: [Str]) -> Measurements {
