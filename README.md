@@ -8,7 +8,8 @@ picks integer coefficients that leave gray untinted.
 
 The first file is the source panel, and the second is the target. `--bits` is the size of a
 coefficient, sign included. `--input-bits` is the size of an unsigned input, and is the same as
-`--bits` if you leave it out. Both can be from 1 to 4096. That example prints:
+`--bits` if you leave it out. Both can be from 1 to 4096. If an option is repeated, the last one
+wins, and the earlier values aren't checked. That example prints:
 
     Exact matrix, for linear light
                                   red in                 green in                  blue in
@@ -151,8 +152,8 @@ carriage return or the pair CR LF, and a file may mix them. There are three samp
 
 Every x and y has to be from -2 to 2, ends included, which leaves room for imaginary primaries.
 Write other units as fractions: HDR10's `red 34000 16000` is `red 34000/50000 16000/50000`. A slip
-that stays inside the range, such as 0.064 for 0.64, can't be told from a measurement, so check
-your numbers.
+that stays inside the range, such as 0.064 for 0.64, can't be told from a measurement. Nor can a
+file that's cut short inside its last number, so check your numbers.
 
 A file, or a pipe, may have 65536 bytes, comments and all. A longer one is refused at once.
 

@@ -88,6 +88,15 @@ test "inputs are as wide as the word, unless the user says otherwise" with scena
   })
 }
 
+test "the last of a repeated option wins, and the earlier values aren't checked" with scenarios {
+  earlier = each("--bits 0", "--input-bits ten", "--shift 5000", "--white fit", "--white bradford")
+  options = "--bits 12 --input-bits 10 --shift 0 --white adapt"
+  with_tool(() => {
+    expect run_command("p3 709 {earlier} {options}")
+      == CommandResult { stdout: p3_adapted_to_bt709_shift_0.utf8_lossy() }
+  })
+}
+
 test "a word size that won't do is refused" with scenarios {
   with_tool(() => {
     expect run_command("2020 709 --bits 2")
