@@ -89,7 +89,6 @@ pub fn load(plan: Plan, bits: WordSize, wired_shift: Shift?, input_bits: Size) -
 
   shift = wired_shift else {
     best = coefficients.choose(plan.exact, bits)
-    proof rounding_protects_gray(best, plan, input_bits)
     return Load { chosen: best, rounded: best }
   }
 

@@ -136,6 +136,7 @@ fn shortest(units: Integer, places: Size) -> Text {
 
   var kept = units, kept_places = places
   while kept_places > 0 {
+    // Dropping a zero from the end leaves the value as it was.
     invariant kept.value() * power(10, places) == units.value() * power(10, kept_places)
 
     tens = kept.div_rem_floor(Integer.from_int(10)) else panic("10 isn't 0")

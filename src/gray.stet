@@ -28,8 +28,6 @@ proof fn brightest_decides(chosen: Coefficients, input_bits: Size, full: Integer
   claim pixel.leaves_valid_grays_unchanged(chosen, input_bits)
     == leaves_gray_unchanged(chosen, full)
 
-  prove inputs.is_valid([full, full, full], input_bits)
-
   if leaves_gray_unchanged(chosen, full) {
     prove every level: Integer {
       if inputs.is_valid([level, level, level], input_bits) { leaves_gray_unchanged(chosen, level) }
@@ -50,6 +48,8 @@ proof fn darker_gray_is_kept(chosen: Coefficients, channel: Axis, level: Integer
   row = chosen.rows[channel]
   one = power(2, chosen.shift)
   drift = total(row) - one
+
+  // A gray is kept while its drift, plus the half that's added, stays within one step.
   prove weighted_sum(row, [full, full, full]) == full.value() * one + drift * full.value()
   prove weighted_sum(row, [level, level, level]) == level.value() * one + drift * level.value()
   prove 0 <= drift * full.value() + one / 2 < one

@@ -41,6 +41,7 @@ pub fn text(plan: Plan, target: Panel, load: Load, bits: WordSize, input_bits: S
 
   body = sections.join("\n")
   prove body.starts_with("Exact")
+  prove body.bytes[0] == 'E' and not body.starts_with("The whites differ: ")
   whites_section(plan, target, load) + body
 }
 
