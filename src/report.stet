@@ -45,8 +45,6 @@ pub fn text(plan: Plan, target: Panel, load: Load, bits: WordSize, input_bits: S
   whites_section(plan, target, load) + body
 }
 
-const held_caveat = "  That's the exact matrix, but coefficients are held.\n"
-
 // This includes the blank line after it, since a shared white gets neither.
 fn whites_section(plan: Plan, target: Panel, load: Load) -> Text {
   proved require if plan.treatment is :fitted(_) {
@@ -61,7 +59,9 @@ fn whites_section(plan: Plan, target: Panel, load: Load) -> Text {
   }
 
   // What it says of colors is about the exact matrix, which held integers can be far from.
-  claim if plan.treatment is not :shared and load.is_any_held() { result.contains(held_caveat) }
+  claim if plan.treatment is not :shared and load.is_any_held() {
+    result.contains("  That's the exact matrix, but coefficients are held.\n")
+  }
 
   opening = match plan.treatment {
     :shared => return ""
@@ -73,7 +73,12 @@ fn whites_section(plan: Plan, target: Panel, load: Load) -> Text {
       + "  Colors keep their coordinates, at {factor.to_fixed(6)} times the brightness.\n"
   }
 
-  caveat = if load.is_any_held() { held_caveat } else { "" }
+  caveat = if load.is_any_held() {
+    "  That's the exact matrix, but coefficients are held.\n"
+  } else {
+    ""
+  }
+
   white = if plan.treatment is :fitted(_) { fitted_white_line(load.chosen, target) } else { "" }
   section = opening + caveat + white + "\n"
   prove appears_at(section, caveat, opening.size)
