@@ -228,7 +228,7 @@ fn padded_panel(size: Size, filler: u8) -> List<u8> {
 
 test "a file may have 65536 bytes, and no more" with scenarios {
   arguments = each("long 709 --bits 12", "709 long --bits 12")
-  filler: u8 = each(' ', '\n', 0, 0xff)
+  filler: u8 = each(' ', '\n', '\r', 0, 0xff)
   with_tool(() => {
     write_file("long", padded_panel(65536, filler))
     expect run_command(arguments) == run_command("709 709 --bits 12")
