@@ -14,8 +14,8 @@ None.
 5. No valid input is further off than the stated worst error.
 6. Primaries on one line, or a white outside their triangle, are refused with the reason.
 7. A color that's listed really can't be shown, and if none is listed, every source color can be.
-8. The report calls gray exact, in either form, just when every valid gray comes out unchanged. Plain
-   "Gray: exact" is for grays of any size.
+8. The report calls gray exact, in either form, just when every valid gray comes out unchanged.
+   Plain "Gray: exact" is for grays of any size.
 9. A number in a panel's file is read with exactly the value that it's written with.
 10. No report is ever made from a coordinate outside -2 to 2.
 11. No panel's file or word size, however large, makes the command crash or read without end.
@@ -41,9 +41,9 @@ None.
   white that's outside the target's triangle, but takes one on an edge.
 - The report begins with a part on the whites whenever they differ at all, even if the rounded rows
   then give "Gray: exact".
-- A gray is judged before any clipping, so one that comes out above full counts as changed.
 - The factor, x and y in that part are rounded to six places as the entries are, so a tiny factor
   is shown as 0.000000.
+- A gray is judged before any clipping, so one that comes out above full counts as changed.
 - The word size is a coefficient's, sign included.
 - A white on an edge of its own panel's triangle is refused.
 - The list of colors that can't be shown is drawn from the seven corners: red, green, blue, yellow,

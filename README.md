@@ -274,16 +274,19 @@ refused.
 - That a file of just 65536 bytes is accepted, and that a longer or endless one is refused at once.
 - That the command takes just the sizes from 1 to 4096 and the shifts from 0 to 4096, and that the
   largest words and files don't run it out of memory.
-- Splitting a file into lines, that a good file is accepted, and which mistake is reported in a bad
-  one.
+- That the last of a repeated option wins.
+- Splitting a file into lines and numbering them, that a good file is accepted, and which mistake is
+  reported in a bad one.
 - The report's other words and its layout: each entry's place in its table, the formula for `out`,
-  the "Held at" lines, the lines under the headings, such as those with `fit`'s factor, x and y, the
-  list of colors with its percentages, and the words of a refusal, such as an edge's name.
+  the "Held at" lines, the lines under the headings, such as those with the rows' sums or `fit`'s
+  factor, x and y, the list of colors with its percentages, and the words of a refusal, such as an
+  edge's name.
 - Which channels are on in each named color, that fractions are in lowest terms, and that a figure
   has just four digits.
 
 The tests use the matrices in ITU-R BT.2087, BT.2407 and CSS Color 4, a row of Lindbloom's adapted
 sRGB matrix, and brute force over small inputs. test/model.py checks the printed report for 1,500
-random pairs of panels, and 1,000 more at a wired shift, with each choice, against a separate model
-in Python. test/large.sh, test/large_whites.sh and test/large_shift.sh run words of 4096 bits, a
-shift of 4096, and files that long coordinates fill to 65536 bytes.
+random pairs of panels, 1,000 more at a wired shift and 300 that are nearly equal, with each choice,
+against a separate model in Python. It tries every valid gray of up to 12 bits, and each word size
+that a refusal names. test/large.sh, test/large_whites.sh and test/large_shift.sh run words of 4096
+bits, a shift of 4096, and files that long coordinates fill to 65536 bytes.
