@@ -4,26 +4,7 @@ import server/scenarios { CommandResult, run_command, start_command, write_file 
 const bt709: [u8] = embed "../panels/bt709.txt"
 const bt2020: [u8] = embed "../panels/bt2020.txt"
 const dci_p3: [u8] = embed "../panels/dci-p3.txt"
-const bt2020_to_bt709: [u8] = embed "../test/bt2020-to-bt709.out"
-const hdr10_to_bt709: [u8] = embed "../test/hdr10-to-bt709.out"
-const bt709_to_ends: [u8] = embed "../test/bt709-to-ends.out"
-const bt709_to_near: [u8] = embed "../test/bt709-to-near.out"
-const p3_adapted_to_bt709: [u8] = embed "../test/p3-adapted-to-bt709.out"
-const ruby_to_ruby: [u8] = embed "../test/ruby-to-ruby.out"
-const bt709_fitted_to_cool: [u8] = embed "../test/bt709-fitted-to-cool.out"
-const edge_fitted_to_bt709: [u8] = embed "../test/edge-fitted-to-bt709.out"
-const widest_inputs: [u8] = embed "../test/widest-inputs.out"
-const bt2020_to_bt709_shift_10: [u8] = embed "../test/bt2020-to-bt709-shift-10.out"
-const p3_adapted_to_bt709_shift_0: [u8] = embed "../test/p3-adapted-to-bt709-shift-0.out"
-const bt709_to_cool_shift_12: [u8] = embed "../test/bt709-to-cool-shift-12.out"
-const bt709_to_near_held: [u8] = embed "../test/bt709-to-near-held.out"
-const bt709_fitted_to_near_held: [u8] = embed "../test/bt709-fitted-to-near-held.out"
-const p3_to_bt709_held: [u8] = embed "../test/p3-to-bt709-held.out"
-const bt709_to_warm: [u8] = embed "../test/bt709-to-warm.out"
-const bt2020_to_close_held: [u8] = embed "../test/bt2020-to-close-held.out"
-const bt709_to_bt709_held: [u8] = embed "../test/bt709-to-bt709-held.out"
-const bt709_adapted_to_close_held: [u8] = embed "../test/bt709-adapted-to-close-held.out"
-const bt2020_to_bt709_10_bits: [u8] = embed "../test/bt2020-to-bt709-10-bits.out"
+const reports = embed "../test/reports/"
 
 // A measured television, which still needs a line for its white.
 const measured_primaries = "red 0.6712 0.3141\ngreen 0.2741 0.6533\nblue 0.1522 0.0531\n"
@@ -46,14 +27,19 @@ fn with_tool(scene: fn()) {
   })
 }
 
+// A run that succeeds, and prints just what's in test/reports/NAME.out.
+fn saved_report(name: Str) -> CommandResult {
+  (_, contents) = reports.first_where(file => file.0 == "{name}.out") else panic("no such report")
+  CommandResult { stdout: contents.utf8_lossy() }
+}
+
 fn failure(exit_code: u8, message: Str) -> CommandResult {
   CommandResult { exit_code, stderr: "keepgray: {message}\n" }
 }
 
 test "the whole report" with scenarios {
   with_tool(() => {
-    expect run_command("2020 709 --bits 12 --input-bits 10")
-      == CommandResult { stdout: bt2020_to_bt709.utf8_lossy() }
+    expect run_command("2020 709 --bits 12 --input-bits 10") == saved_report("2020-to-709")
   })
 }
 
@@ -92,8 +78,7 @@ test "the last of a repeated option wins, and the earlier values aren't checked"
   earlier = each("--bits 0", "--input-bits ten", "--shift 5000", "--white fit", "--white bradford")
   options = "--bits 12 --input-bits 10 --shift 0 --white adapt"
   with_tool(() => {
-    expect run_command("p3 709 {earlier} {options}")
-      == CommandResult { stdout: p3_adapted_to_bt709_shift_0.utf8_lossy() }
+    expect run_command("p3 709 {earlier} {options}") == saved_report("p3-adapted-to-709-shift-0")
   })
 }
 
@@ -158,8 +143,7 @@ test "a word that's too small is told the size that's needed, even above 4096" w
 
 test "inputs may have 4096 bits, and the accumulator more" with scenarios {
   with_tool(() => {
-    expect run_command("709 709 --bits 2 --input-bits 4096")
-      == CommandResult { stdout: widest_inputs.utf8_lossy() }
+    expect run_command("709 709 --bits 2 --input-bits 4096") == saved_report("widest-inputs")
   })
 }
 
@@ -202,8 +186,7 @@ test "a file that can't be read or understood exits with 2" with scenarios {
 test "a carriage return alone ends a line, and its comment" with scenarios {
   with_tool(() => {
     write_file("cr", bt709.replace("\n", "\r"))
-    expect run_command("2020 cr --bits 10 --input-bits 8")
-      == CommandResult { stdout: bt2020_to_bt709_10_bits.utf8_lossy() }
+    expect run_command("2020 cr --bits 10 --input-bits 8") == saved_report("2020-to-709-10-bits")
   })
 }
 
@@ -298,16 +281,14 @@ test "HDR10's units are taken as fractions" with scenarios {
       "red 34000/50000 16000/50000\ngreen 13250/50000 34500/50000\n"
         + "blue 7500/50000 3000/50000\nwhite 15635/50000 16450/50000\n",
     )
-    expect run_command("hdr10 709 --bits 12 --input-bits 10")
-      == CommandResult { stdout: hdr10_to_bt709.utf8_lossy() }
+    expect run_command("hdr10 709 --bits 12 --input-bits 10") == saved_report("hdr10-to-709")
   })
 }
 
 test "primaries may lie at the ends of the range" with scenarios {
   with_tool(() => {
     write_file("ends", "red 2 0.3\ngreen 0.3 4/2\nblue -2.000 -2\nwhite 0.3127 0.3290\n")
-    expect run_command("709 ends --bits 10 --input-bits 8")
-      == CommandResult { stdout: bt709_to_ends.utf8_lossy() }
+    expect run_command("709 ends --bits 10 --input-bits 8") == saved_report("709-to-ends")
   })
 }
 
@@ -343,14 +324,14 @@ test "the report begins by saying that the whites differ, even if gray is exact"
   with_tool(() => {
     write_file("near", "{measured_primaries}white 0.3130 0.3288\n")
     expect run_command("709 near --bits 8 {each("", "--white keep")}")
-      == CommandResult { stdout: bt709_to_near.utf8_lossy() }
+      == saved_report("709-to-near")
   })
 }
 
 test "adapt takes the source's white to the target's" with scenarios {
   with_tool(() => {
     expect run_command("p3 709 --bits 12 --input-bits 10 --white adapt")
-      == CommandResult { stdout: p3_adapted_to_bt709.utf8_lossy() }
+      == saved_report("p3-adapted-to-709")
   })
 }
 
@@ -376,8 +357,7 @@ test "the choice changes nothing for a shared white, even one that can't be adap
   choice = each(whites.Choice.all)
   with_tool(() => {
     write_file("ruby2", "red 0.9 0.1\ngreen 0.1 0.9\nblue 0.1 0\nwhite 7/10 29/100\n")
-    expect run_command("ruby ruby2 --bits 10 --white {choice.name}")
-      == CommandResult { stdout: ruby_to_ruby.utf8_lossy() }
+    expect run_command("ruby ruby2 --bits 10 --white {choice.name}") == saved_report("ruby-to-ruby")
   })
 }
 
@@ -391,7 +371,7 @@ test "any other word for --white is a bad command line" with scenarios {
 test "fit dims every color until the source's white fits" with scenarios {
   with_tool(() => {
     expect run_command("709 cool --bits 12 --input-bits 10 --white fit")
-      == CommandResult { stdout: bt709_fitted_to_cool.utf8_lossy() }
+      == saved_report("709-fitted-to-cool")
   })
 }
 
@@ -399,7 +379,7 @@ test "fit takes a white on an edge of the target's triangle" with scenarios {
   with_tool(() => {
     write_file("edge", "red 1 0\ngreen 0 1\nblue 0 0\nwhite 0.47 0.465\n")
     expect run_command("edge 709 --bits 10 --input-bits 8 --white fit")
-      == CommandResult { stdout: edge_fitted_to_bt709.utf8_lossy() }
+      == saved_report("edge-fitted-to-709")
   })
 }
 
@@ -434,11 +414,11 @@ test "fit may brighten, if a primary is imaginary" with scenarios {
 test "a wired shift is used, though a larger one would fit" with scenarios {
   with_tool(() => {
     expect run_command("2020 709 --bits 14 --input-bits 10 --shift 10")
-      == CommandResult { stdout: bt2020_to_bt709_shift_10.utf8_lossy() }
+      == saved_report("2020-to-709-shift-10")
     expect run_command("p3 709 --bits 12 --input-bits 10 --white adapt --shift 0")
-      == CommandResult { stdout: p3_adapted_to_bt709_shift_0.utf8_lossy() }
+      == saved_report("p3-adapted-to-709-shift-0")
     expect run_command("709 cool --bits 16 --input-bits 10 --white keep --shift 12")
-      == CommandResult { stdout: bt709_to_cool_shift_12.utf8_lossy() }
+      == saved_report("709-to-cool-shift-12")
   })
 }
 
@@ -490,11 +470,11 @@ test "a coefficient that's too large is held, and the report is about what's pri
   with_tool(() => {
     write_file("near", "red 0.64 0.33\ngreen 0.3 0.6\nblue 0.15 0.06\nwhite 0.3128 0.3291\n")
     expect run_command("709 near --bits 12 --input-bits 10 --shift 11")
-      == CommandResult { stdout: bt709_to_near_held.utf8_lossy() }
+      == saved_report("709-to-near-held")
     expect run_command("709 near --bits 12 --input-bits 10 --white fit --shift 11")
-      == CommandResult { stdout: bt709_fitted_to_near_held.utf8_lossy() }
+      == saved_report("709-fitted-to-near-held")
     expect run_command("p3 709 --bits 8 --input-bits 8 --shift 10")
-      == CommandResult { stdout: p3_to_bt709_held.utf8_lossy() }
+      == saved_report("p3-to-709-held")
   })
 }
 
@@ -569,8 +549,7 @@ test "with fit, held rows that all add up to 0 give white no coordinates" with s
 test "gray is exact for the inputs' size if no valid gray changes" with scenarios {
   with_tool(() => {
     write_file("warm", "{bt709_primaries}white 0.3128 0.3290\n")
-    expect run_command("709 warm --bits 12 --input-bits 8")
-      == CommandResult { stdout: bt709_to_warm.utf8_lossy() }
+    expect run_command("709 warm --bits 12 --input-bits 8") == saved_report("709-to-warm")
 
     // Red's row is 1 short of 1024, which first shows in the gray 513.
     expect run_command("709 warm --bits 12 --input-bits 9").stdout
@@ -583,7 +562,7 @@ test "gray is exact for the inputs' size if no valid gray changes" with scenario
 test "a tint from holding isn't blamed on the whites alone" with scenarios {
   with_tool(() => {
     expect run_command("2020 close --bits 12 --input-bits 10 --shift 11")
-      == CommandResult { stdout: bt2020_to_close_held.utf8_lossy() }
+      == saved_report("2020-to-close-held")
 
     unheld = run_command("2020 close --bits 13 --input-bits 10 --shift 11").stdout
     expect unheld.contains("\nGray: exact\n") and not unheld.contains("held")
@@ -594,9 +573,8 @@ test "a shift isn't refused over grays that are too large for the inputs" with s
   options = "--bits 12 --input-bits 10 --shift 11"
   choice = each(whites.Choice.all)
   with_tool(() => {
-    expect run_command("709 709 {options} --white {choice.name}")
-      == CommandResult { stdout: bt709_to_bt709_held.utf8_lossy() }
+    expect run_command("709 709 {options} --white {choice.name}") == saved_report("709-to-709-held")
     expect run_command("709 close {options} --white adapt")
-      == CommandResult { stdout: bt709_adapted_to_close_held.utf8_lossy() }
+      == saved_report("709-adapted-to-close-held")
   })
 }

@@ -18,14 +18,14 @@ expect_text() {
   grep -qF -- "$2" "$1" || { echo "expected '$2' in $1, but got: $(cat "$1")"; exit 1; }
 }
 
-cp "$(dirname "$0")"/../panels/*.txt "$(dirname "$0")"/*.out .
+cp "$(dirname "$0")"/../panels/*.txt "$(dirname "$0")"/reports/2020-to-709.out .
 
 expect_exit 0 "$PROGRAM" bt2020.txt bt709.txt --bits 12 --input-bits 10
-diff bt2020-to-bt709.out out
+diff 2020-to-709.out out
 
 # A panel may come from a pipe.
 cat bt709.txt | expect_exit 0 "$PROGRAM" bt2020.txt /dev/stdin --bits 12 --input-bits 10
-diff bt2020-to-bt709.out out
+diff 2020-to-709.out out
 
 expect_too_large() {
   expect_exit 2 timeout 20 "$PROGRAM" bt2020.txt "$1" --bits 12
@@ -40,7 +40,7 @@ padded_panel() {
 
 # A pipe may have 65536 bytes, and no more.
 padded_panel 65536 | expect_exit 0 "$PROGRAM" bt2020.txt /dev/stdin --bits 12 --input-bits 10
-diff bt2020-to-bt709.out out
+diff 2020-to-709.out out
 padded_panel 65537 | expect_too_large /dev/stdin
 
 # One byte too many is refused at once, though the pipe is still open here.
