@@ -136,13 +136,12 @@ test "coordinates in the wrong units, or with a slipped point, are refused" with
 }
 
 test "either panel is refused, with its name and the reason" with scenarios {
+  on_one_line = "the primaries lie on one line, so they don't form a triangle"
   outside = "the white is outside the primaries' triangle, beyond the"
   cases: List<(Text, Text, Text)> = [
-    (
-      "collinear",
-      "red 0.1 0.1\ngreen 0.2 0.2\nblue 0.3 0.3\nwhite 0.2 0.3",
-      "the primaries lie on one line, so they don't form a triangle",
-    ),
+    ("collinear", "red 0.1 0.1\ngreen 0.2 0.2\nblue 0.3 0.3\nwhite 0.2 0.3", on_one_line),
+    ("flat", "red 0.6 0.3\ngreen 0.4 0.2\nblue 0.2 0.1\nwhite 0.3127 0.3290", on_one_line),
+    ("too-yellow", "{bt709_primaries}white 0.5 0.5", "{outside} red-green edge"),
     ("too-cyan", "{bt709_primaries}white 0.1 0.4", "{outside} green-blue edge"),
     ("too-magenta", "{bt709_primaries}white 0.5 0.1", "{outside} red-blue edge"),
     (

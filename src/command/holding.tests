@@ -30,7 +30,9 @@ test "a shared white's coefficients are held if their row keeps its sum" with sc
   with_tool(() => {
     write_file("balanced-source", "red 0.8 0.2\ngreen 0.4 0.5\nblue -0.1 0.2\nwhite 0.3 0.3\n")
     write_file("balanced-target", "red 0.7 0.4\ngreen 0.2 0.6\nblue 0.3 0\nwhite 0.3 0.3\n")
-    expect run_command("balanced-source balanced-target --bits 4 --shift 2").stdout.contains(
+    run = run_command("balanced-source balanced-target --bits 4 --shift 2")
+    expect run == saved_report("balanced-held")
+    expect run.stdout.contains(
       ">> 2\n  Held at 7 in place of 11: red out, red in\n"
         + "  Held at -8 in place of -12: red out, blue in\n\nGray: exact\n"
     )
@@ -97,7 +99,10 @@ test "with fit, that refusal goes by the rows' sums, though no valid gray would 
 test "with fit, held rows that all add up to 0 give white no coordinates" with scenarios {
   with_tool(() => {
     write_file("goes-black", "red 0.8 0.4\ngreen 0.2 0.6\nblue 0.2 0.1\nwhite 0.3 0.35\n")
-    report = run_command("goes-black 709 --bits 2 --white fit --shift 10").stdout
+    run = run_command("goes-black 709 --bits 2 --white fit --shift 10")
+    expect run == saved_report("goes-black-fitted-to-709-held")
+
+    report = run.stdout
     expect report.contains("\n  The integer matrix turns white to black, which has no x or y.\n\n")
     expect report.contains(
       "\n  The rows add up to 0, 0 and 0, where 1024 stands for 1.\n  With nothing held, "

@@ -18,6 +18,13 @@ test "the last of a repeated option wins, and the earlier values aren't checked"
   })
 }
 
+test "several options may be repeated at once" with scenarios {
+  with_tool(() => {
+    expect run_command("709 2020 --bits 0 --shift 5000 --bits 12 --input-bits 10 --shift 10")
+      == saved_report("709-to-2020-shift-10")
+  })
+}
+
 test "a word size that won't do is refused" with scenarios {
   with_tool(() => {
     expect run_command("2020 709 --bits 2")

@@ -66,7 +66,9 @@ test "fit may brighten, if a primary is imaginary" with scenarios {
     // At a Y of 1, the source's white takes 5/8 of the target's red and green, and 1/4 of its blue.
     write_file("less-blue", "{negative_blue_primaries}white 5/11 4/11")
     write_file("more-blue", "{negative_blue_primaries}white 2/5 1/5")
-    expect run_command("less-blue more-blue --bits 12 --white fit").stdout.starts_with(
+    run = run_command("less-blue more-blue --bits 12 --white fit")
+    expect run == saved_report("less-blue-fitted-to-more-blue")
+    expect run.stdout.starts_with(
       "The whites differ: fitted\n  Colors keep their coordinates, at 1.600000 times the brightness.\n"
     )
   })
