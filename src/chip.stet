@@ -128,8 +128,8 @@ fn harm_to_gray(chosen: Coefficients, treatment: Treatment, input_bits: Size) ->
   claim (result is none) == protects_gray(chosen, treatment, input_bits)
   claim if result is some(harm) { (harm is :clip) == (treatment is :fitted(_)) }
 
-  one = Integer.from_int(1).shl(chosen.shift)
-  sums = whites.row_sums(chosen.rows)
+  one = chosen.one()
+  sums = vector.row_sums(chosen.rows)
   match treatment {
     :shared | :adapted if not gray.is_exact(chosen, input_bits) => :change
     :fitted(_) if sums.any(sum => is_negative(sum) or sum.compare(one) > 0) => :clip

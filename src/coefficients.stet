@@ -12,6 +12,13 @@ pub data Coefficients { rows: [Vector; 3], shift: Size }
 
 pub data WordTooSmall { needed_bits: Size }
 
+// The integer that stands for 1.
+pub fn Coefficients.one(self) -> Integer {
+  claim result.value() == power(2, @shift)
+
+  Integer.from_int(1).shl(@shift)
+}
+
 // What's added to a sum before it's shifted, so that the shift rounds to the nearest.
 pub fn Coefficients.half(self) -> Integer {
   claim result.value() == power(2, @shift) / 2

@@ -10,7 +10,7 @@ import ./vector { Axis, total }
 pub fn is_exact(chosen: Coefficients, input_bits: Size) -> Bool {
   claim result == pixel.leaves_valid_grays_unchanged(chosen, input_bits)
 
-  full = Integer.from_int(1).shl(input_bits).sub_int(1)
+  full = inputs.full_level(input_bits)
   proof brightest_decides(chosen, input_bits, full)
   is_unchanged(chosen, 0, full) and is_unchanged(chosen, 1, full) and is_unchanged(chosen, 2, full)
 }

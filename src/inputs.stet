@@ -8,6 +8,13 @@ pub spec fn is_valid(input: Vector, input_bits: Size) -> Bool {
   every level in input { 0 <= level.value() < power(2, input_bits) }
 }
 
+// The brightest that a channel of a valid input can be.
+pub fn full_level(input_bits: Size) -> Integer {
+  claim result.value() == power(2, input_bits) - 1
+
+  Integer.from_int(1).shl(input_bits).sub_int(1)
+}
+
 // A valid input, and a row's sum for it.
 pub data Extreme { input: Vector, sum: Integer }
 
@@ -30,7 +37,7 @@ pub fn reach(row: Vector, input_bits: Size) -> Reach {
     product_is_between(row[2].value(), input[2].value(), power(2, input_bits) - 1)
   }
 
-  full = Integer.from_int(1).shl(input_bits).sub_int(1)
+  full = full_level(input_bits)
   Reach { lowest: lowest_at(row, full), highest: highest_at(row, full) }
 }
 

@@ -117,8 +117,7 @@ pub proof fn fitted_gray_is_not_clipped(
 }
 
 // The rows' sums settle it both ways, since a gray of 2^shift comes out as those sums.
-pub proof fn sums_decide_gray(chosen: Coefficients, one: Integer) {
-  require one.value() == power(2, chosen.shift)
+pub proof fn sums_decide_gray(chosen: Coefficients) {
   claim leaves_every_gray_unchanged(chosen) == coefficients.keeps_gray(chosen)
 
   if coefficients.keeps_gray(chosen) {
@@ -126,6 +125,7 @@ pub proof fn sums_decide_gray(chosen: Coefficients, one: Integer) {
       level_is_kept(chosen, level)
     }
   } else {
+    one = chosen.one()
     prove every at, row in chosen.rows {
       output(chosen, at, [one, one, one]) == vector.total(row)
     } by {
@@ -140,7 +140,7 @@ pub proof fn sums_decide_gray(chosen: Coefficients, one: Integer) {
 pub proof fn sums_keep_valid_grays(chosen: Coefficients, input_bits: Size) {
   claim if coefficients.keeps_gray(chosen) { leaves_valid_grays_unchanged(chosen, input_bits) }
 
-  sums_decide_gray(chosen, Integer.from_int(1).shl(chosen.shift))
+  sums_decide_gray(chosen)
 }
 
 proof fn level_is_kept(chosen: Coefficients, level: Integer) {

@@ -1,5 +1,4 @@
 // Words the results for a person to read.
-import big { Integer }
 import unicode
 import ./accumulator
 import ./accuracy
@@ -140,9 +139,9 @@ fn gray_section(load: Load, input_bits: Size) -> Text {
   }
 
   chosen = load.chosen
-  one = Integer.from_int(1).shl(chosen.shift)
-  proof pixel.sums_decide_gray(chosen, one)
-  sums = chosen.rows.map(row => vector.sum(row))
+  one = chosen.one()
+  proof pixel.sums_decide_gray(chosen)
+  sums = vector.row_sums(chosen.rows)
   if sums.all(sum => sum.compare(one) == 0) {
     return "Gray: exact\n  Every row adds up to {one}, so equal inputs come out unchanged.\n"
   }
@@ -153,7 +152,7 @@ fn gray_section(load: Load, input_bits: Size) -> Text {
   }
 
   if load.is_any_held() {
-    [red, green, blue] = whites.row_sums(load.rounded.rows)
+    [red, green, blue] = vector.row_sums(load.rounded.rows)
     return "Gray: the whites differ, and coefficients are held\n"
       + sums_line
       + "  With nothing held, they'd add up to {red}, {green} and {blue}.\n"
@@ -186,7 +185,7 @@ pub proof fn shared_white_is_called_exact(
       and whites.plan(from, to, choice) returns plan
       and chip.load(plan, bits, wired_shift, input_bits) returns load {
     conversion.same_point_is_shared(from, to, source.white, target.white)
-    pixel.sums_decide_gray(load.chosen, Integer.from_int(1).shl(load.chosen.shift))
+    pixel.sums_decide_gray(load.chosen)
   }
 }
 

@@ -98,6 +98,12 @@ pub fn sum(vector: Vector) -> Integer {
   vector[0].add(vector[1]).add(vector[2])
 }
 
+pub fn row_sums(rows: [Vector; 3]) -> Vector {
+  claim every at in 0..3 { result[at].value() == total(rows[at]) }
+
+  [sum(rows[0]), sum(rows[1]), sum(rows[2])]
+}
+
 pub fn mix(columns: [Vector; 3], weights: Vector) -> Vector {
   claim every axis in 0..3 { result[axis].value() == mixed(columns, weights, axis) }
 

@@ -127,7 +127,7 @@ fn fit(source: Panel, target: Panel) -> Plan {
   }
 
   kept = conversion.between(source, target)
-  [red, green, blue] = row_sums(kept.rows)
+  [red, green, blue] = vector.row_sums(kept.rows)
   if is_negative(red) or is_negative(green) or is_negative(blue) { fail Refusal.outside_target }
 
   largest = larger(red, larger(green, blue))
@@ -139,12 +139,6 @@ fn fit(source: Panel, target: Panel) -> Plan {
   exact = Matrix { rows: kept.rows, denominator: largest }
   proof division_scales_light(exact, factor, undivided, source, target)
   Plan { exact, treatment: :fitted(factor) }
-}
-
-pub fn row_sums(rows: [Vector; 3]) -> Vector {
-  claim every at in 0..3 { result[at].value() == total(rows[at]) }
-
-  [vector.sum(rows[0]), vector.sum(rows[1]), vector.sum(rows[2])]
 }
 
 // The X, Y or Z of the target's light, with each channel driven by its row's sum.
@@ -181,7 +175,7 @@ pub fn integer_white(chosen: Coefficients, target: Panel) -> (Fraction, Fraction
     is_white_coordinate(x, 0, chosen, target) and is_white_coordinate(y, 1, chosen, target)
   }
 
-  sums = row_sums(chosen.rows)
+  sums = vector.row_sums(chosen.rows)
   if sums.all(sum => sum.is_zero()) { return none }
 
   light = vector.mix(target.lights, sums)
