@@ -1,11 +1,15 @@
 // What's loaded into a chip, whose shift may be wired in.
-import big { Integer, power }
+part proofs/chip
+
+import big { Integer }
 import ./coefficients { Coefficients, WordTooSmall, fits_word, is_rounding_of }
 import ./conversion
-import ./gray
+import ./gray { Harm }
+import ./inputs
+import ./panel { Measurements, Panel }
 import ./pixel
-import ./vector { Vector, is_negative, total }
-import ./whites { Plan, Treatment }
+import ./vector { Axis, Vector }
+import ./whites { Plan }
 import ./word { WordSize }
 
 pub const max_shift = 4096
@@ -16,8 +20,6 @@ pub type Shift = Int where 0 <= it <= max_shift
 pub data Load { chosen: Coefficients, rounded: Coefficients }
 
 pub fn Load.is_any_held(self) -> Bool { @chosen.rows != @rounded.rows }
-
-pub type Harm = change | clip
 
 // What holding would do to gray. In a word of `needed_bits`, nothing would be held at this shift.
 pub data GraySpoiled { harm: Harm, shift: Size, needed_bits: Size }
@@ -30,15 +32,6 @@ pub spec fn is_holding_of(chosen: Coefficients, rounded: Coefficients, bits: Wor
   }
 }
 
-// Whether the integers do with gray what the treatment promises.
-pub spec fn protects_gray(chosen: Coefficients, treatment: Treatment, input_bits: Size) -> Bool {
-  match treatment {
-    :shared | :adapted => pixel.leaves_valid_grays_unchanged(chosen, input_bits)
-    :kept => true
-    :fitted(_) => every row in chosen.rows { 0 <= total(row) <= power(2, chosen.shift) }
-  }
-}
-
 // Whether this is the smallest word in which nothing is held.
 spec fn needs_just(rounded: Coefficients, bits: Int) -> Bool {
   fits_word(rounded, bits) and not fits_word(rounded, bits - 1)
@@ -46,18 +39,18 @@ spec fn needs_just(rounded: Coefficients, bits: Int) -> Bool {
 
 // Uses the wired shift if there is one, and otherwise the largest at which every coefficient fits.
 pub fn load(plan: Plan, bits: WordSize, wired_shift: Shift?, input_bits: Size) -> Load {
-  proved require whites.keeps_promise(plan)
+  proved require whites.sums_match_treatment(plan)
   claim terminates
   claim if succeeds {
     is_rounding_of(result.rounded, plan.exact)
       and is_holding_of(result.chosen, result.rounded, bits)
       and fits_word(result.chosen, bits)
-      and protects_gray(result.chosen, plan.treatment, input_bits)
+      and gray.is_promise_kept(result.chosen, plan.treatment, input_bits)
   }
 
   // Until something is held, a gray that's promised is kept at any size.
   claim if succeeds and plan.treatment is :shared | :adapted and not result.is_any_held() {
-    coefficients.keeps_gray(result.chosen)
+    result.chosen.rows_add_up_to_one()
   }
 
   claim if succeeds and wired_shift is some(wired) { result.chosen.shift == wired }
@@ -81,7 +74,7 @@ pub fn load(plan: Plan, bits: WordSize, wired_shift: Shift?, input_bits: Size) -
   claim if fails GraySpoiled { harm, shift: named, needed_bits } {
     unheld = coefficients.round_at(plan.exact, named)
     wired_shift == named
-      and not protects_gray(hold(unheld, bits), plan.treatment, input_bits)
+      and not gray.is_promise_kept(hold(unheld, bits), plan.treatment, input_bits)
       and (harm is :clip) == (plan.treatment is :fitted(_))
       and needed_bits > bits
       and needs_just(unheld, needed_bits)
@@ -93,15 +86,15 @@ pub fn load(plan: Plan, bits: WordSize, wired_shift: Shift?, input_bits: Size) -
   }
 
   rounded = coefficients.round_at(plan.exact, shift)
-  proof rounding_protects_gray(rounded, plan, input_bits)
+  proof gray.rounding_keeps_promise(rounded, plan, input_bits)
   needed_bits = coefficients.word_size(rounded)
 
   // A word that's too small at every shift is refused at a wired one too.
   _ = coefficients.choose(plan.exact, bits) catch _ { fail WordTooSmall { needed_bits } }
 
   chosen = hold(rounded, bits)
-  proof pixel.sums_keep_valid_grays(chosen, input_bits)
-  if harm_to_gray(chosen, plan.treatment, input_bits) is some(harm) {
+  proof gray.sums_keep_valid_grays(chosen, input_bits)
+  if gray.harm(chosen, plan.treatment, input_bits) is some(harm) {
     fail GraySpoiled { harm, shift, needed_bits }
   }
 
@@ -122,21 +115,6 @@ fn hold_row(row: Vector, bits: WordSize) -> Vector {
   [word.hold(row[0], bits), word.hold(row[1], bits), word.hold(row[2], bits)]
 }
 
-// Rounding keeps what a treatment promises for gray, but holding can move a row's sum by any
-// amount.
-fn harm_to_gray(chosen: Coefficients, treatment: Treatment, input_bits: Size) -> Harm? {
-  claim (result is none) == protects_gray(chosen, treatment, input_bits)
-  claim if result is some(harm) { (harm is :clip) == (treatment is :fitted(_)) }
-
-  one = chosen.one()
-  sums = vector.row_sums(chosen.rows)
-  match treatment {
-    :shared | :adapted if not gray.is_exact(chosen, input_bits) => :change
-    :fitted(_) if sums.any(sum => is_negative(sum) or sum.compare(one) > 0) => :clip
-    :shared | :kept | :adapted | :fitted(_) => none
-  }
-}
-
 // Whatever a refusal is for, the word size that it names is taken.
 pub proof fn named_size_is_taken(
   plan: Plan,
@@ -145,7 +123,7 @@ pub proof fn named_size_is_taken(
   input_bits: Size,
   named: WordSize,
 ) {
-  require whites.keeps_promise(plan), not conversion.is_zero(plan.exact)
+  require whites.sums_match_treatment(plan), not conversion.is_zero(plan.exact)
   claim if load(plan, bits, wired_shift, input_bits) fails WordTooSmall { needed_bits }
       and needed_bits == named {
     load(plan, named, wired_shift, input_bits) succeeds
@@ -155,13 +133,4 @@ pub proof fn named_size_is_taken(
       and needed_bits == named {
     load(plan, named, wired_shift, input_bits) succeeds
   }
-}
-
-proof fn rounding_protects_gray(rounded: Coefficients, plan: Plan, input_bits: Size) {
-  require whites.keeps_promise(plan), is_rounding_of(rounded, plan.exact)
-  require if conversion.rows_add_up_to_one(plan.exact) { coefficients.keeps_gray(rounded) }
-  claim protects_gray(rounded, plan.treatment, input_bits)
-
-  pixel.sums_keep_valid_grays(rounded, input_bits)
-  if plan.treatment is :fitted(_) { whites.rounded_white_just_fits(rounded, plan.exact) }
 }

@@ -48,8 +48,8 @@ pub spec fn is_rounding_of(chosen: Coefficients, exact: Matrix) -> Bool {
   }
 }
 
-pub spec fn keeps_gray(chosen: Coefficients) -> Bool {
-  every row in chosen.rows { total(row) == power(2, chosen.shift) }
+pub spec fn Coefficients.rows_add_up_to_one(self) -> Bool {
+  every row in @rows { total(row) == power(2, @shift) }
 }
 
 pub spec fn fits_word(chosen: Coefficients, bits: Int) -> Bool {
@@ -67,7 +67,7 @@ pub spec fn can_hold(exact: Matrix, bits: Int) -> Bool {
 pub fn choose(exact: Matrix, bits: WordSize) -> Coefficients {
   claim terminates
   claim if succeeds { fits_word(result, bits) and is_rounding_of(result, exact) }
-  claim if succeeds and rows_add_up_to_one(exact) { keeps_gray(result) }
+  claim if succeeds and rows_add_up_to_one(exact) { result.rows_add_up_to_one() }
 
   // A word is only refused if no shift fits, and no larger shift fits than the one that's chosen.
   // All shifts would fit a matrix of zeros, but no two panels have one.
@@ -142,7 +142,7 @@ fn row_length(row: Vector) -> Size {
 
 pub fn round_at(exact: Matrix, shift: Size) -> Coefficients {
   claim result.shift == shift and is_rounding_of(result, exact)
-  claim if rows_add_up_to_one(exact) { keeps_gray(result) }
+  claim if rows_add_up_to_one(exact) { result.rows_add_up_to_one() }
 
   rows = [round_row(exact, 0, shift), round_row(exact, 1, shift), round_row(exact, 2, shift)]
   Coefficients { rows, shift }

@@ -1,14 +1,69 @@
-// What the integers do to the grays that the inputs can hold.
+// What's promised for gray, and how the integers are judged. A gray has three equal inputs, and is
+// valid if they fit the input size. The promise depends on what's done with the whites:
+// - If they're shared or adapted, every valid gray comes out as it went in. If nothing is held, so
+//   does a gray of any size.
+// - If the source's is fitted, no gray of any size is clipped.
+// - If it's kept, gray has the source's tint, and nothing is promised.
+//
+// Rounding always keeps the promise, and `chip.load` refuses a shift at which holding wouldn't.
+part proofs/gray
+
 import big { Integer, power }
-import ./coefficients { Coefficients }
+import ./coefficients { Coefficients, is_rounding_of }
+import ./conversion
 import ./inputs
-import ./pixel { leaves_gray_unchanged, output, weighted_sum }
-import ./vector { Axis, total }
+import ./pixel { output, weighted_sum }
+import ./vector { Axis, is_negative, total }
+import ./whites { Plan, Treatment }
+
+// How the promise would be broken.
+pub type Harm = change | clip
+
+pub spec fn leaves_gray_unchanged(chosen: Coefficients, level: Integer) -> Bool {
+  every channel in 0..3 {
+    output(chosen, channel, [level, level, level]) == level.value()
+  }
+}
+
+pub spec fn leaves_every_gray_unchanged(chosen: Coefficients) -> Bool {
+  every level: Integer { leaves_gray_unchanged(chosen, level) }
+}
+
+pub spec fn leaves_valid_grays_unchanged(chosen: Coefficients, input_bits: Size) -> Bool {
+  every level: Integer {
+    if inputs.is_valid([level, level, level], input_bits) { leaves_gray_unchanged(chosen, level) }
+  }
+}
+
+// Whether the integers do with gray what the treatment promises. A row clips no gray just if
+// its sum stands for a number from 0 to 1.
+pub spec fn is_promise_kept(chosen: Coefficients, treatment: Treatment, input_bits: Size) -> Bool {
+  match treatment {
+    :shared | :adapted => leaves_valid_grays_unchanged(chosen, input_bits)
+    :kept => true
+    :fitted(_) => every row in chosen.rows { 0 <= total(row) <= power(2, chosen.shift) }
+  }
+}
+
+// Rounding keeps what a treatment promises for gray, but holding can move a row's sum by any
+// amount.
+pub fn harm(chosen: Coefficients, treatment: Treatment, input_bits: Size) -> Harm? {
+  claim (result is none) == is_promise_kept(chosen, treatment, input_bits)
+  claim if result is some(harm) { (harm is :clip) == (treatment is :fitted(_)) }
+
+  one = chosen.one()
+  sums = vector.row_sums(chosen.rows)
+  match treatment {
+    :shared | :adapted if not is_exact(chosen, input_bits) => :change
+    :fitted(_) if sums.any(sum => is_negative(sum) or sum.compare(one) > 0) => :clip
+    :shared | :kept | :adapted | :fitted(_) => none
+  }
+}
 
 // A row that doesn't add up to 2^shift is further off the brighter the gray, so the brightest
 // settles it.
 pub fn is_exact(chosen: Coefficients, input_bits: Size) -> Bool {
-  claim result == pixel.leaves_valid_grays_unchanged(chosen, input_bits)
+  claim result == leaves_valid_grays_unchanged(chosen, input_bits)
 
   full = inputs.full_level(input_bits)
   proof brightest_decides(chosen, input_bits, full)
@@ -21,37 +76,4 @@ fn is_unchanged(chosen: Coefficients, channel: Axis, level: Integer) -> Bool {
   sum = vector.sum(chosen.rows[channel]).mul(level)
   prove sum.value() == weighted_sum(chosen.rows[channel], [level, level, level])
   sum.add(chosen.half()).shr(chosen.shift).compare(level) == 0
-}
-
-proof fn brightest_decides(chosen: Coefficients, input_bits: Size, full: Integer) {
-  require full.value() == power(2, input_bits) - 1
-  claim pixel.leaves_valid_grays_unchanged(chosen, input_bits)
-    == leaves_gray_unchanged(chosen, full)
-
-  if leaves_gray_unchanged(chosen, full) {
-    prove every level: Integer {
-      if inputs.is_valid([level, level, level], input_bits) { leaves_gray_unchanged(chosen, level) }
-    } by {
-      darker_gray_is_kept(chosen, 0, level, full)
-      darker_gray_is_kept(chosen, 1, level, full)
-      darker_gray_is_kept(chosen, 2, level, full)
-    }
-  }
-}
-
-proof fn darker_gray_is_kept(chosen: Coefficients, channel: Axis, level: Integer, full: Integer) {
-  require output(chosen, channel, [full, full, full]) == full.value()
-  claim if 0 <= level.value() <= full.value() {
-    output(chosen, channel, [level, level, level]) == level.value()
-  }
-
-  row = chosen.rows[channel]
-  one = power(2, chosen.shift)
-  drift = total(row) - one
-
-  // A gray is kept while its drift, plus the half that's added, stays within one step.
-  prove weighted_sum(row, [full, full, full]) == full.value() * one + drift * full.value()
-  prove weighted_sum(row, [level, level, level]) == level.value() * one + drift * level.value()
-  prove 0 <= drift * full.value() + one / 2 < one
-  if 0 <= level.value() <= full.value() { prove 0 <= drift * level.value() + one / 2 < one }
 }

@@ -9,7 +9,6 @@ import ./fraction { Fraction }
 import ./gamut
 import ./gray
 import ./panel { Measurements, Panel, channel_names }
-import ./pixel
 import ./vector { Axis }
 import ./whites { Plan }
 import ./word { WordSize }
@@ -24,7 +23,7 @@ pub fn text(plan: Plan, target: Panel, load: Load, bits: WordSize, input_bits: S
     coefficients.fits_word(load.chosen, bits)
 
   // No report shows integers that spoil gray.
-  proved require chip.protects_gray(load.chosen, plan.treatment, input_bits)
+  proved require gray.is_promise_kept(load.chosen, plan.treatment, input_bits)
 
   exact = plan.exact
   chosen = load.chosen
@@ -128,9 +127,9 @@ fn held_lines(load: Load) -> Text {
 
 fn gray_section(load: Load, input_bits: Size) -> Text {
   // The whites alone are blamed just for a tint that holding has no part in.
-  claim if pixel.leaves_every_gray_unchanged(load.chosen) {
+  claim if gray.leaves_every_gray_unchanged(load.chosen) {
     result.starts_with("Gray: exact\n")
-  } else if pixel.leaves_valid_grays_unchanged(load.chosen, input_bits) {
+  } else if gray.leaves_valid_grays_unchanged(load.chosen, input_bits) {
     result.starts_with("Gray: exact for {input_bits}-bit inputs\n")
   } else if load.is_any_held() {
     result.starts_with("Gray: the whites differ, and coefficients are held\n")
@@ -140,7 +139,7 @@ fn gray_section(load: Load, input_bits: Size) -> Text {
 
   chosen = load.chosen
   one = chosen.one()
-  proof pixel.sums_decide_gray(chosen)
+  proof gray.sums_decide_gray(chosen)
   sums = vector.row_sums(chosen.rows)
   if sums.all(sum => sum.compare(one) == 0) {
     return "Gray: exact\n  Every row adds up to {one}, so equal inputs come out unchanged.\n"
@@ -185,7 +184,7 @@ pub proof fn shared_white_is_called_exact(
       and whites.plan(from, to, choice) returns plan
       and chip.load(plan, bits, wired_shift, input_bits) returns load {
     conversion.same_point_is_shared(from, to, source.white, target.white)
-    pixel.sums_decide_gray(load.chosen)
+    gray.sums_decide_gray(load.chosen)
   }
 }
 

@@ -39,8 +39,8 @@ pub spec fn white_just_fits(matrix: Matrix) -> Bool {
     and any row in matrix.rows { total(row) == full }
 }
 
-// Whether the exact matrix does with gray what its treatment promises.
-pub spec fn keeps_promise(plan: Plan) -> Bool {
+// Whether the exact matrix does with the source's white what its treatment says.
+pub spec fn sums_match_treatment(plan: Plan) -> Bool {
   match plan.treatment {
     :shared | :adapted => conversion.rows_add_up_to_one(plan.exact)
     :kept => true
@@ -55,7 +55,7 @@ pub spec fn needs_negative_drive(kept: Matrix) -> Bool {
 pub fn plan(source: Panel, target: Panel, choice: Choice) -> Plan {
   claim terminates
   claim if succeeds {
-    not conversion.is_zero(result.exact) and keeps_promise(result)
+    not conversion.is_zero(result.exact) and sums_match_treatment(result)
   }
 
   claim if share_white(source, target) {
