@@ -16,6 +16,10 @@ import ./pixel { output, weighted_sum }
 import ./vector { Axis, is_negative, total }
 import ./whites { Plan, Treatment }
 
+// Whether grays of any size come out as they went in, only the valid ones are sure to, or some
+// valid gray changes.
+pub type Verdict = exact | exact_for_valid_inputs | changed
+
 // How the promise would be broken.
 pub type Harm = change | clip
 
@@ -54,15 +58,25 @@ pub fn harm(chosen: Coefficients, treatment: Treatment, input_bits: Size) -> Har
   one = chosen.one()
   sums = vector.row_sums(chosen.rows)
   match treatment {
-    :shared | :adapted if not is_exact(chosen, input_bits) => :change
+    :shared | :adapted if judge(chosen, input_bits) is :changed => :change
     :fitted(_) if sums.any(sum => is_negative(sum) or sum.compare(one) > 0) => :clip
     :shared | :kept | :adapted | :fitted(_) => none
   }
 }
 
+pub fn judge(chosen: Coefficients, input_bits: Size) -> Verdict {
+  claim (result is :exact) == leaves_every_gray_unchanged(chosen)
+  claim (result is :changed) == not leaves_valid_grays_unchanged(chosen, input_bits)
+
+  one = chosen.one()
+  proof sums_decide_gray(chosen)
+  if vector.row_sums(chosen.rows).all(sum => sum.compare(one) == 0) { return :exact }
+  if is_brightest_unchanged(chosen, input_bits) { :exact_for_valid_inputs } else { :changed }
+}
+
 // A row that doesn't add up to 2^shift is further off the brighter the gray, so the brightest
 // settles it.
-pub fn is_exact(chosen: Coefficients, input_bits: Size) -> Bool {
+fn is_brightest_unchanged(chosen: Coefficients, input_bits: Size) -> Bool {
   claim result == leaves_valid_grays_unchanged(chosen, input_bits)
 
   full = inputs.full_level(input_bits)

@@ -7,7 +7,8 @@ test "gray is exact just if trying every valid gray finds no change" {
     var rows = [vector.of([one, 0, 0]), vector.of([0, one, 0]), vector.of([0, 0, one])]
     rows[channel] = vector.of([sum - 2, 5, -3])
     outputs = List.filled_by(1 << input_bits, level => (sum * level + one / 2) >> shift)
-    expect is_exact(Coefficients { rows, shift }, input_bits)
-      == (outputs == List.filled_by(1 << input_bits, level => level))
+    verdict = judge(Coefficients { rows, shift }, input_bits)
+    expect (verdict is :changed) == (outputs != List.filled_by(1 << input_bits, level => level))
+    expect (verdict is :exact) == (sum == one)
   }
 }

@@ -137,27 +137,26 @@ fn gray_section(load: Load, input_bits: Size) -> Text {
     result.starts_with("Gray: the whites differ\n")
   }
 
-  chosen = load.chosen
-  one = chosen.one()
-  proof gray.sums_decide_gray(chosen)
-  sums = vector.row_sums(chosen.rows)
-  if sums.all(sum => sum.compare(one) == 0) {
-    return "Gray: exact\n  Every row adds up to {one}, so equal inputs come out unchanged.\n"
+  one = load.chosen.one()
+  match gray.judge(load.chosen, input_bits) {
+    :exact => "Gray: exact\n  Every row adds up to {one}, so equal inputs come out unchanged.\n"
+    :exact_for_valid_inputs => "Gray: exact for {input_bits}-bit inputs\n" + sums_line(load.chosen)
+    :changed if load.is_any_held() => "Gray: the whites differ, and coefficients are held\n"
+      + sums_line(load.chosen)
+      + "  With nothing held, they'd add up to {listed_sums(load.rounded)}.\n"
+    :changed => "Gray: the whites differ\n"
+      + sums_line(load.chosen)
+      + "  Each is the nearest sum to the source's white.\n"
   }
+}
 
-  sums_line = "  The rows add up to {sums[0]}, {sums[1]} and {sums[2]}, where {one} stands for 1.\n"
-  if gray.is_exact(chosen, input_bits) {
-    return "Gray: exact for {input_bits}-bit inputs\n" + sums_line
-  }
+fn sums_line(chosen: Coefficients) -> Text {
+  "  The rows add up to {listed_sums(chosen)}, where {chosen.one()} stands for 1.\n"
+}
 
-  if load.is_any_held() {
-    [red, green, blue] = vector.row_sums(load.rounded.rows)
-    return "Gray: the whites differ, and coefficients are held\n"
-      + sums_line
-      + "  With nothing held, they'd add up to {red}, {green} and {blue}.\n"
-  }
-
-  "Gray: the whites differ\n" + sums_line + "  Each is the nearest sum to the source's white.\n"
+fn listed_sums(matrix: Coefficients) -> Text {
+  [red, green, blue] = vector.row_sums(matrix.rows)
+  "{red}, {green} and {blue}"
 }
 
 // From the measurements to the words: the report never says that a shared white differs.
