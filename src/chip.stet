@@ -2,7 +2,7 @@
 part proofs/chip
 
 import big { Integer }
-import ./coefficients { Coefficients, WordTooSmall, fits_word, is_rounding_of }
+import ./coefficients { Coefficients, can_hold, fits_word, is_rounding_of }
 import ./conversion
 import ./gray { Harm }
 import ./inputs
@@ -21,8 +21,23 @@ pub data Load { chosen: Coefficients, rounded: Coefficients }
 
 pub fn Load.is_any_held(self) -> Bool { @chosen.rows != @rounded.rows }
 
-// What holding would do to gray. In a word of `needed_bits`, nothing would be held at this shift.
-pub data GraySpoiled { harm: Harm, shift: Size, needed_bits: Size }
+// Why a word of `bits` is refused. `needed_bits` is the smallest word in which nothing would be
+// held, with the same wired shift or lack of one.
+pub data Refusal { cause: Cause, bits: WordSize, wired_shift: Shift?, needed_bits: Size }
+
+pub type Cause = no_shift_fits | holding_spoils_gray(Harm)
+
+pub fn Refusal.reason(self) -> Text {
+  need = match @wired_shift {
+    some(shift) => "at a shift of {shift} the coefficients need {@needed_bits} bits"
+    none => "the coefficients need at least {@needed_bits} bits"
+  }
+
+  match @cause {
+    :no_shift_fits => "{need}, and --bits is {@bits}"
+    :holding_spoils_gray(harm) => "{need}, and holding them to {@bits} would {harm.name} gray"
+  }
+}
 
 pub spec fn is_holding_of(chosen: Coefficients, rounded: Coefficients, bits: WordSize) -> Bool {
   chosen.shift == rounded.shift and every row in 0..3 {
@@ -56,31 +71,37 @@ pub fn load(plan: Plan, bits: WordSize, wired_shift: Shift?, input_bits: Size) -
   claim if succeeds and wired_shift is some(wired) { result.chosen.shift == wired }
 
   // With no wired shift, nothing is held.
-  claim if wired_shift is none and coefficients.choose(plan.exact, bits) returns largest {
+  claim if wired_shift is none and can_hold(plan.exact, bits) {
+    largest = coefficients.choose(plan.exact, bits)
     succeeds and result.chosen == largest and result.rounded == largest
   }
 
   // Whether a word is too small doesn't depend on the wired shift, but the size that it needs does.
-  claim if coefficients.choose(plan.exact, bits) fails WordTooSmall { needed_bits } {
-    fails WordTooSmall { needed_bits: named } and match wired_shift {
-      some(wired) => needs_just(coefficients.round_at(plan.exact, wired), named)
-      none => named == needed_bits
+  claim (fails Refusal { cause: :no_shift_fits, .. }) == not can_hold(plan.exact, bits)
+  claim if fails Refusal { bits: named_bits, wired_shift: named_shift, needed_bits, .. } {
+    named_bits == bits and named_shift == wired_shift and needed_bits > bits and match wired_shift {
+      some(wired) => needs_just(coefficients.round_at(plan.exact, wired), needed_bits)
+      none => can_hold(plan.exact, needed_bits) and not can_hold(plan.exact, needed_bits - 1)
     }
-  } else {
-    succeeds or fails GraySpoiled { .. }
   }
 
-  // A shift is only refused if something is held, and the held rows would break the promise.
-  claim if fails GraySpoiled { harm, shift: named, needed_bits } {
-    unheld = coefficients.round_at(plan.exact, named)
-    wired_shift == named
-      and not gray.is_promise_kept(hold(unheld, bits), plan.treatment, input_bits)
+  // A shift is only refused for gray's sake if the held rows would break the promise.
+  claim if fails Refusal { cause: :holding_spoils_gray(harm), .. } {
+    wired_shift is some(wired)
+      and not gray.is_promise_kept(
+        hold(coefficients.round_at(plan.exact, wired), bits),
+        plan.treatment,
+        input_bits,
+      )
       and (harm is :clip) == (plan.treatment is :fitted(_))
-      and needed_bits > bits
-      and needs_just(unheld, needed_bits)
   }
 
+  smallest_word = coefficients.smallest_word(plan.exact)
   shift = wired_shift else {
+    if bits < smallest_word {
+      fail Refusal { cause: :no_shift_fits, bits, wired_shift, needed_bits: smallest_word }
+    }
+
     best = coefficients.choose(plan.exact, bits)
     return Load { chosen: best, rounded: best }
   }
@@ -88,14 +109,14 @@ pub fn load(plan: Plan, bits: WordSize, wired_shift: Shift?, input_bits: Size) -
   rounded = coefficients.round_at(plan.exact, shift)
   proof gray.rounding_keeps_promise(rounded, plan, input_bits)
   needed_bits = coefficients.word_size(rounded)
-
-  // A word that's too small at every shift is refused at a wired one too.
-  _ = coefficients.choose(plan.exact, bits) catch _ { fail WordTooSmall { needed_bits } }
+  if bits < smallest_word {
+    fail Refusal { cause: :no_shift_fits, bits, wired_shift, needed_bits }
+  }
 
   chosen = hold(rounded, bits)
   proof gray.sums_keep_valid_grays(chosen, input_bits)
   if gray.harm(chosen, plan.treatment, input_bits) is some(harm) {
-    fail GraySpoiled { harm, shift, needed_bits }
+    fail Refusal { cause: :holding_spoils_gray(harm), bits, wired_shift, needed_bits }
   }
 
   Load { chosen, rounded }
@@ -124,12 +145,7 @@ pub proof fn named_size_is_taken(
   named: WordSize,
 ) {
   require whites.sums_match_treatment(plan), not conversion.is_zero(plan.exact)
-  claim if load(plan, bits, wired_shift, input_bits) fails WordTooSmall { needed_bits }
-      and needed_bits == named {
-    load(plan, named, wired_shift, input_bits) succeeds
-  }
-
-  claim if load(plan, bits, wired_shift, input_bits) fails GraySpoiled { needed_bits, .. }
+  claim if load(plan, bits, wired_shift, input_bits) fails Refusal { needed_bits, .. }
       and needed_bits == named {
     load(plan, named, wired_shift, input_bits) succeeds
   }

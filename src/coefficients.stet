@@ -10,8 +10,6 @@ import ./word { WordSize, fits }
 // Each number stands for itself over 2^shift.
 pub data Coefficients { rows: [Vector; 3], shift: Size }
 
-pub data WordTooSmall { needed_bits: Size }
-
 // The integer that stands for 1.
 pub fn Coefficients.one(self) -> Integer {
   claim result.value() == power(2, @shift)
@@ -63,23 +61,27 @@ pub spec fn can_hold(exact: Matrix, bits: Int) -> Bool {
   any chosen: Coefficients { is_rounding_of(chosen, exact) and fits_word(chosen, bits) }
 }
 
-// Uses the largest shift at which every coefficient fits in `bits`, sign included.
-pub fn choose(exact: Matrix, bits: WordSize) -> Coefficients {
-  claim terminates
-  claim if succeeds { fits_word(result, bits) and is_rounding_of(result, exact) }
-  claim if succeeds and rows_add_up_to_one(exact) { result.rows_add_up_to_one() }
-
-  // A word is only refused if no shift fits, and no larger shift fits than the one that's chosen.
-  // All shifts would fit a matrix of zeros, but no two panels have one.
-  claim every other: Coefficients {
-    if is_rounding_of(other, exact) and fits_word(other, bits) and not is_zero(exact) {
-      succeeds and other.shift <= result.shift
-    }
+// The size of the smallest word that can hold the matrix. No shift takes less room than 0 does.
+pub fn smallest_word(exact: Matrix) -> Size {
+  claim every bits: Int { can_hold(exact, bits) == (bits >= result) } by {
+    shift_of_zero_decides(round_at(exact, 0), exact, bits)
   }
 
-  // A refusal names the smallest word that would do.
-  claim if not is_zero(exact) and fails WordTooSmall { needed_bits } {
-    can_hold(exact, needed_bits) and not can_hold(exact, needed_bits - 1)
+  word_size(round_at(exact, 0))
+}
+
+// Uses the largest shift at which every coefficient fits in `bits`, sign included.
+pub fn choose(exact: Matrix, bits: WordSize) -> Coefficients {
+  proved require can_hold(exact, bits)
+  claim terminates
+  claim fits_word(result, bits) and is_rounding_of(result, exact)
+  claim if rows_add_up_to_one(exact) { result.rows_add_up_to_one() }
+
+  // No larger shift fits. All shifts would fit a matrix of zeros, but no two panels have one.
+  claim every other: Coefficients {
+    if is_rounding_of(other, exact) and fits_word(other, bits) and not is_zero(exact) {
+      other.shift <= result.shift
+    }
   }
 
   var shift = shift_limit(exact, bits)
@@ -92,7 +94,6 @@ pub fn choose(exact: Matrix, bits: WordSize) -> Coefficients {
     }
 
     candidate = round_at(exact, shift)
-    needed_bits = word_size(candidate)
     prove every other: Coefficients {
       if is_rounding_of(other, exact) and other.shift == shift {
         fits_word(other, bits) == fits_word(candidate, bits)
@@ -101,17 +102,11 @@ pub fn choose(exact: Matrix, bits: WordSize) -> Coefficients {
       same_shift_same_fit(candidate, other, exact, bits)
     }
 
-    if needed_bits <= bits { return candidate }
-    if shift == 0 {
-      prove every other: Coefficients {
-        if needed_bits > 2 and is_rounding_of(other, exact) {
-          not fits_word(other, needed_bits - 1)
-        }
-      } by {
-        no_shift_takes_less_room(candidate, other, exact, needed_bits - 1)
-      }
+    if word_size(candidate) <= bits { return candidate }
 
-      fail WordTooSmall { needed_bits }
+    // The word holds the matrix at a shift of 0, so the search stops there at the latest.
+    prove shift > 0 by {
+      if shift == 0 { shift_of_zero_decides(candidate, exact, bits) }
     }
 
     shift -= 1

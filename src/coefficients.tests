@@ -16,20 +16,20 @@ test "1 needs two bits beside the shift, and a number below 1 only needs the sig
   expect choose(matrix_of(samples.bt709, samples.bt2020), 8).shift == 7
 }
 
-test "a word that's too small is refused, with the size that would do" {
+test "BT.2020 to BT.709 needs a word of 3 bits" {
   exact = matrix_of(samples.bt2020, samples.bt709)
-  expect choose(exact, 2) fails WordTooSmall { needed_bits: 3 }
+  expect smallest_word(exact) == 3
   expect numbers(choose(exact, 3)) == [3, -1, 0, 0, 2, 0, 0, 0, 2]
 }
 
-test "no larger shift fits, and a word is only refused if none does" (
+test "no larger shift fits, and a word is only too small if none does" (
   small: SmallMatrix,
   size: u8,
 ) {
   if small.rows.all(row => row.all(number => number == 0)) { return }  // Every shift would fit.
 
   exact = small.exact()
-  bits = 2 + Int(size) % 15
+  bits = 1 + Int(size) % 16
   limit = 1 << (bits - 1)
   var best: Int? = none
   for shift in 0..30 {
@@ -37,16 +37,7 @@ test "no larger shift fits, and a word is only refused if none does" (
   }
 
   match best {
-    some(shift) => expect choose(exact, bits).shift == shift
-    none => expect choose(exact, bits) fails WordTooSmall { .. }
-  }
-}
-
-test "the size that a refusal names is the first that's accepted" (small: SmallMatrix) {
-  exact = small.exact()
-  _ = choose(exact, 1) catch refusal {
-    expect choose(exact, refusal.needed_bits) succeeds
-    expect choose(exact, refusal.needed_bits - 1) fails WordTooSmall { .. }
-    return
+    some(shift) => expect bits >= smallest_word(exact) and choose(exact, bits).shift == shift
+    none => expect bits < smallest_word(exact)
   }
 }

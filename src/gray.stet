@@ -69,7 +69,7 @@ pub fn judge(chosen: Coefficients, input_bits: Size) -> Verdict {
   claim (result is :changed) == not leaves_valid_grays_unchanged(chosen, input_bits)
 
   one = chosen.one()
-  proof sums_decide_gray(chosen)
+  proof sums_decide_gray(chosen, one)
   if vector.row_sums(chosen.rows).all(sum => sum.compare(one) == 0) { return :exact }
   if is_brightest_unchanged(chosen, input_bits) { :exact_for_valid_inputs } else { :changed }
 }

@@ -5,7 +5,6 @@ import cli
 import io
 import system
 import ./chip
-import ./coefficients
 import ./panel { Panel }
 import ./panel_file
 import ./report
@@ -76,18 +75,8 @@ fn run(options: Options) {
   }
 
   input_bits = options.input_bits else options.bits
-  load = chip.load(plan, options.bits, options.shift, input_bits) catch e {
-    fail Failure.refused(match e {
-      coefficients.WordTooSmall(refusal) => match options.shift {
-        some(shift) => "at a shift of {shift} the coefficients need {refusal.needed_bits} bits, "
-          + "and --bits is {options.bits}"
-        none =>
-          "the coefficients need at least {refusal.needed_bits} bits, and --bits is {options.bits}"
-      }
-      chip.GraySpoiled(refusal) =>
-        "at a shift of {refusal.shift} the coefficients need {refusal.needed_bits} bits, "
-          + "and holding them to {options.bits} would {refusal.harm.name} gray"
-    })
+  load = chip.load(plan, options.bits, options.shift, input_bits) catch refusal {
+    fail Failure.refused(refusal.reason())
   }
 
   output = report.text(plan, target, load, options.bits, input_bits)

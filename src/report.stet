@@ -183,7 +183,7 @@ pub proof fn shared_white_is_called_exact(
       and whites.plan(from, to, choice) returns plan
       and chip.load(plan, bits, wired_shift, input_bits) returns load {
     conversion.same_point_is_shared(from, to, source.white, target.white)
-    gray.sums_decide_gray(load.chosen)
+    gray.sums_decide_gray(load.chosen, load.chosen.one())
   }
 }
 

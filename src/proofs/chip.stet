@@ -81,6 +81,9 @@ pub proof fn fitted_gray_is_not_clipped(
       and load(plan, bits, wired_shift, input_bits) returns loaded {
     if plan.treatment is :fitted(_) or not loaded.is_any_held() {
       gray.level_is_not_passed(loaded.chosen, channel, level)
+    } else if inputs.is_valid([level, level, level], input_bits) {
+      prove plan.treatment is :shared
+      prove gray.leaves_gray_unchanged(loaded.chosen, level)
     }
   }
 }

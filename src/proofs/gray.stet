@@ -11,7 +11,8 @@ pub proof fn rounding_keeps_promise(rounded: Coefficients, plan: Plan, input_bit
 }
 
 // The rows' sums settle it both ways, since a gray of 2^shift comes out as those sums.
-pub proof fn sums_decide_gray(chosen: Coefficients) {
+pub proof fn sums_decide_gray(chosen: Coefficients, one: Integer) {
+  require one.value() == power(2, chosen.shift)
   claim leaves_every_gray_unchanged(chosen) == chosen.rows_add_up_to_one()
 
   if chosen.rows_add_up_to_one() {
@@ -19,7 +20,6 @@ pub proof fn sums_decide_gray(chosen: Coefficients) {
       level_is_kept(chosen, level)
     }
   } else {
-    one = chosen.one()
     prove every at, row in chosen.rows { output(chosen, at, [one, one, one]) == total(row) } by {
       prove weighted_sum(row, [one, one, one]) == total(row) * one.value()
     }
@@ -32,7 +32,7 @@ pub proof fn sums_decide_gray(chosen: Coefficients) {
 pub proof fn sums_keep_valid_grays(chosen: Coefficients, input_bits: Size) {
   claim if chosen.rows_add_up_to_one() { leaves_valid_grays_unchanged(chosen, input_bits) }
 
-  sums_decide_gray(chosen)
+  sums_decide_gray(chosen, chosen.one())
 }
 
 pub proof fn level_is_kept(chosen: Coefficients, level: Integer) {
