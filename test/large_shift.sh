@@ -1,32 +1,25 @@
 #!/bin/sh
 # Runs the largest shift on the largest words and files that the built program takes.
-set -eu
-
 . "$(dirname "$0")"/lengthen.sh
-cp "$(dirname "$0")"/../panels/*.txt .
 
-lengthen dci-p3.txt 100 'red y' 65440 > source
-lengthen bt709.txt 200 'red y' 65440 > target
+write_long_source dci-p3.txt 'red y'
+write_long_target bt709.txt 'red y'
 
 # At this shift, the word stops just short of 1/2, so the three entries near 1 are held.
-"$PROGRAM" source target --bits 4096 --shift 4096 > out
-grep -q ') >> 4096$' out
-[ "$(grep -c '^  Held at ' out)" = 3 ]
+expect_exit 0 "$PROGRAM" source target --bits 4096 --shift 4096
+expect_line out '.*) >> 4096'
+expect_held 3
 
-"$PROGRAM" source target --bits 4096 --shift 4096 --white fit > out
-grep -qx 'The whites differ: fitted' out
-[ "$(grep -c '^  Held at ' out)" = 3 ]
+expect_exit 0 "$PROGRAM" source target --bits 4096 --shift 4096 --white fit
+expect_line out 'The whites differ: fitted'
+expect_held 3
 
-code=0
-"$PROGRAM" source target --bits 4096 --shift 4096 --white adapt > out 2> err || code=$?
-[ "$code" = 1 ]
-grep -q 'need 4098 bits, and holding them to 4096 would change gray$' err
+expect_exit 1 "$PROGRAM" source target --bits 4096 --shift 4096 --white adapt
+expect_line err '.*need 4098 bits, and holding them to 4096 would change gray'
 
 # Held, each row is 1 short of 2^4095, which changes no gray of 4094 bits but does one of 4095.
-"$PROGRAM" target target --bits 4096 --shift 4095 --input-bits 4094 > out
-grep -qx 'Gray: exact for 4094-bit inputs' out
+expect_exit 0 "$PROGRAM" target target --bits 4096 --shift 4095 --input-bits 4094
+expect_line out 'Gray: exact for 4094-bit inputs'
 
-code=0
-"$PROGRAM" target target --bits 4096 --shift 4095 --input-bits 4095 > out 2> err || code=$?
-[ "$code" = 1 ]
-grep -q 'need 4097 bits, and holding them to 4096 would change gray$' err
+expect_exit 1 "$PROGRAM" target target --bits 4096 --shift 4095 --input-bits 4095
+expect_line err '.*need 4097 bits, and holding them to 4096 would change gray'

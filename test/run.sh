@@ -1,24 +1,8 @@
 #!/bin/sh
-# Tests the output and exit codes of the built program, $PROGRAM. It runs in an empty folder.
-set -eu
+# Tests the output and exit codes of the built program.
+. "$(dirname "$0")"/helpers.sh
 
-# Runs a command, saves what it prints in the files out and err, and checks its exit code.
-expect_exit() {
-  expected_code=$1
-  shift
-  code=0
-  "$@" > out 2> err || code=$?
-  if [ "$code" != "$expected_code" ]; then
-    echo "$*: expected exit code $expected_code, but got $code: $(cat err)"
-    exit 1
-  fi
-}
-
-expect_text() {
-  grep -qF -- "$2" "$1" || { echo "expected '$2' in $1, but got: $(cat "$1")"; exit 1; }
-}
-
-cp "$(dirname "$0")"/../panels/*.txt "$(dirname "$0")"/reports/2020-to-709.out .
+cp "$test_folder"/reports/2020-to-709.out .
 
 expect_exit 0 "$PROGRAM" bt2020.txt bt709.txt --bits 12 --input-bits 10
 diff 2020-to-709.out out
@@ -57,17 +41,17 @@ yes '# a comment' | expect_too_large /dev/stdin
 expect_too_large /dev/zero
 
 expect_exit 2 "$PROGRAM" bt709.txt missing --bits 12
-expect_text err 'no such file or folder'
+expect_line err '.*no such file or folder.*'
 
 # A report that can't be written isn't a success.
 if [ -w /dev/full ]; then
   expect_exit 3 sh -c '"$PROGRAM" bt2020.txt bt709.txt --bits 12 > /dev/full'
-  expect_text err 'the output is incomplete'
+  expect_line err '.*the output is incomplete.*'
 fi
 
 expect_exit 0 "$PROGRAM" --help
-expect_text out usage
-grep -q -- '^  --bits N .*(1 to 4096)' out
-grep -q -- '^  --input-bits N .*(1 to 4096)' out
-grep -q -- '^  --shift N .*(0 to 4096)' out
-grep -q -- '^  --white CHOICE .*(one of keep, adapt, fit) (keep by default)' out
+expect_line out '.*usage.*'
+expect_line out '  --bits N .*(1 to 4096).*'
+expect_line out '  --input-bits N .*(1 to 4096).*'
+expect_line out '  --shift N .*(0 to 4096).*'
+expect_line out '  --white CHOICE .*(one of keep, adapt, fit) (keep by default).*'
