@@ -10,8 +10,8 @@ import os
 import random
 import re
 import subprocess
-from collections import Counter
 from fractions import Fraction
+from typing import NamedTuple, Optional
 
 CHANNELS = ["red", "green", "blue"]
 COLORS = {
@@ -23,6 +23,30 @@ BRADFORD = [
     for row in ["0.8951 0.2664 -0.1614", "-0.7502 1.7135 0.0367", "0.0389 -0.0685 1.0296"]
 ]
 CHOICES = ["keep", "adapt", "fit"]
+
+
+class Case(NamedTuple):
+    """One run of the program. A panel is the x and y of its red, green, blue and white."""
+
+    source: list
+    target: list
+    bits: int
+    input_bits: int
+    choice: str
+    wired_shift: Optional[int] = None
+
+    @property
+    def named_panels(self):
+        return [("source", self.source), ("target", self.target)]
+
+    @property
+    def treatment(self):
+        shares_white = list(map(Fraction, self.source[3])) == list(map(Fraction, self.target[3]))
+        return "shared white" if shares_white else self.choice
+
+    @property
+    def must_keep_gray(self):
+        return self.treatment in ["shared white", "adapt"]
 
 
 def dot(a, b):
@@ -67,6 +91,17 @@ def adapted(light, source, target):
     """The light whose responses are this one's, times the target white's and over the source's."""
     gains = [new / old for new, old in zip(white_responses(target), white_responses(source))]
     return solve(list(zip(*BRADFORD)), [dot(row, light) * g for row, g in zip(BRADFORD, gains)])
+
+
+def exact_matrix(case):
+    """The matrix for panels and whites that aren't refused, and its factor for the brightness."""
+    goals = lights(case.source)
+    if case.treatment == "adapt":
+        goals = [adapted(light, case.source, case.target) for light in goals]
+    primaries = lights(case.target)
+    rows = list(zip(*[solve(primaries, light) for light in goals]))
+    factor = 1 / max(sum(row) for row in rows) if case.treatment == "fit" else 1
+    return [[x * factor for x in row] for row in rows], factor
 
 
 def first_out_of_range(points):
@@ -117,13 +152,13 @@ def changes_a_valid_gray(rows, shift, input_bits):
     return any((dot(row, [level] * 3) + half) >> shift != level for level in levels for row in rows)
 
 
-def harm_to_gray(rows, shift, input_bits, treatment):
-    """What the rows do to gray that this treatment rules out, or None."""
-    if treatment in ["shared white", "adapt"] and changes_a_valid_gray(rows, shift, input_bits):
+def harm_to_gray(rows, shift, case):
+    """What the rows do to gray that the case's treatment rules out, or None."""
+    if case.must_keep_gray and changes_a_valid_gray(rows, shift, case.input_bits):
         return "change"
     level = 2 ** (shift + 8) - 1  # For fit, a gray counts even if it's too large for the inputs.
     outputs = [(dot(row, [level] * 3) + 2**shift // 2) >> shift for row in rows]
-    if treatment == "fit" and not all(0 <= output <= level for output in outputs):
+    if case.treatment == "fit" and not all(0 <= output <= level for output in outputs):
         return "clip"
     return None
 
@@ -137,15 +172,6 @@ def is_rounded_up(printed, value):
     places = next(n for n in itertools.count() if value == 0 or value * 10**n >= 1000)
     is_plain = re.fullmatch(r"(0|[1-9]\d*)(\.\d*[1-9])?", printed)
     return is_plain and Fraction(printed) == Fraction(math.ceil(value * 10**places), 10**places)
-
-
-def check_edge(message, points):
-    """The white has to be beyond the edge that's named, or on it, as the message says."""
-    where, *ends = re.search(r"(beyond|on) the (\w+)-(\w+) edge", message).groups()
-    corners = dict(zip(CHANNELS + ["white"], ([Fraction(n) for n in p] for p in points)))
-    (ax, ay), (bx, by) = (corners.pop(end) for end in ends)
-    opposite, white = ((bx - ax) * (y - ay) - (by - ay) * (x - ax) for x, y in corners.values())
-    assert white * opposite < 0 if where == "beyond" else white == 0
 
 
 def check_report(report, exact, must_keep_gray, bits, input_bits, wired_shift):
@@ -252,86 +278,11 @@ def check_fitted(whites, report, factor, target, input_bits):
     )
 
 
-def check(source, target, bits, input_bits, choice, shift=None):
-    """Runs one case, and returns what kind it was."""
-    for name, points in [("source", source), ("target", target)]:
-        with open(name, "w") as file:
-            file.writelines(f"{c} {x} {y}\n" for c, (x, y) in zip(CHANNELS + ["white"], points))
-    options = ["--bits", str(bits), "--input-bits", str(input_bits), "--white", choice]
-    if shift is not None:
-        options += ["--shift", str(shift)]
-    command = [os.environ["PROGRAM"], "source", "target", *options]
-    run = subprocess.run(command, capture_output=True, text=True)
-
-    # Whatever a refusal is for, the word size that it names has to give a report.
-    if (named := re.search(r"(\d+) bits", run.stderr)) and int(named[1]) <= 4096:
-        assert subprocess.run([*command, "--bits", named[1]], capture_output=True).returncode == 0
-
-    for name, points in [("source", source), ("target", target)]:
-        if place := first_out_of_range(points):
-            assert (run.returncode, run.stdout) == (2, "")
-            assert run.stderr == (
-                f"keepgray: {name}: {place} has to be from -2 to 2"
-                " (for other units, write a fraction such as 32000/50000)\n"
-            )
-            return "out of range"
-
-        reason = lights(points)
-        if isinstance(reason, str):
-            assert (run.returncode, run.stdout) == (1, "")
-            assert run.stderr.startswith(f"keepgray: {name}: ") and reason in run.stderr
-            if reason.startswith("white is"):
-                check_edge(run.stderr, points)
-            return reason
-
-    shares_white = list(map(Fraction, source[3])) == list(map(Fraction, target[3]))
-    treatment = "shared white" if shares_white else choice
-    goals = lights(source)
-    if treatment == "adapt":
-        for name, points in [("source", source), ("target", target)]:
-            if min(white_responses(points)) <= 0:
-                assert (run.returncode, run.stdout) == (1, "")
-                assert run.stderr == (
-                    f"keepgray: {name}: white can't be adapted,"
-                    " since a Bradford response isn't above 0\n"
-                )
-                return f"{name} can't be adapted"
-        goals = [adapted(light, source, target) for light in goals]
-
-    exact = [list(row) for row in zip(*[solve(lights(target), light) for light in goals])]
-    if treatment == "fit":
-        if lights(target[:3] + source[3:]) == "white is outside":
-            assert (run.returncode, run.stdout) == (1, "")
-            assert run.stderr == (
-                "keepgray: the source's white is outside the target's triangle,"
-                " so it can't be fitted\n"
-            )
-            return "can't be fitted"
-        factor = 1 / max(sum(row) for row in exact)
-        exact = [[x * factor for x in row] for row in exact]
-
-    if not all_fit(exact, 0, bits):
-        if shift is None:
-            need = f"the coefficients need at least {size_needed(exact, 0)} bits"
-        else:
-            need = f"at a shift of {shift} the coefficients need {size_needed(exact, shift)} bits"
-        assert (run.returncode, run.stdout) == (1, "")
-        assert run.stderr == f"keepgray: {need}, and --bits is {bits}\n"
-        return "word too small"
-
-    if shift is not None and (
-        harm := harm_to_gray(held_rows(exact, shift, bits), shift, input_bits, treatment)
-    ):
-        assert (run.returncode, run.stdout) == (1, "")
-        assert run.stderr == (
-            f"keepgray: at a shift of {shift} the coefficients need {size_needed(exact, shift)} bits,"
-            f" and holding them to {bits} would {harm} gray\n"
-        )
-        return f"{treatment}, spoiled"
-
-    assert (run.returncode, run.stderr) == (0, "")
-    whites, report = (None, run.stdout) if shares_white else run.stdout.split("\n\n", 1)
-    check_report(report, exact, treatment in ["shared white", "adapt"], bits, input_bits, shift)
+def check_whites_and_report(stdout, case, exact, factor):
+    treatment, target, input_bits = case.treatment, case.target, case.input_bits
+    shares_white = treatment == "shared white"
+    whites, report = (None, stdout) if shares_white else stdout.split("\n\n", 1)
+    check_report(report, exact, case.must_keep_gray, case.bits, input_bits, case.wired_shift)
     if "Held at" in report and not shares_white:
         lines = whites.split("\n")
         assert lines[2:3] == ["  That's the exact matrix, but coefficients are held."]
@@ -348,8 +299,114 @@ def check(source, target, bits, input_bits, choice, shift=None):
         )
     elif treatment == "fit":
         check_fitted(whites, report, factor, target, input_bits)
-    kind = f"{treatment}, held" if "Held at" in report else treatment
+
+
+# The refusals. Each check_*_refusal returns the kind of refusal that's due, or None if none is.
+
+
+def check_refused(run, exit_code, message):
+    assert (run.returncode, run.stdout, run.stderr) == (exit_code, "", f"keepgray: {message}\n")
+
+
+def check_edge(message, points):
+    """The white has to be beyond the edge that's named, or on it, as the message says."""
+    where, *ends = re.search(r"(beyond|on) the (\w+)-(\w+) edge", message).groups()
+    corners = dict(zip(CHANNELS + ["white"], ([Fraction(n) for n in p] for p in points)))
+    (ax, ay), (bx, by) = (corners.pop(end) for end in ends)
+    opposite, white = ((bx - ax) * (y - ay) - (by - ay) * (x - ax) for x, y in corners.values())
+    assert white * opposite < 0 if where == "beyond" else white == 0
+
+
+def check_panel_refusal(run, case):
+    for name, points in case.named_panels:
+        if place := first_out_of_range(points):
+            hint = "for other units, write a fraction such as 32000/50000"
+            check_refused(run, 2, f"{name}: {place} has to be from -2 to 2 ({hint})")
+            return "out of range"
+
+        reason = lights(points)
+        if isinstance(reason, str):
+            assert (run.returncode, run.stdout) == (1, "")
+            assert run.stderr.startswith(f"keepgray: {name}: ") and reason in run.stderr
+            if reason.startswith("white is"):
+                check_edge(run.stderr, points)
+            return reason
+    return None
+
+
+def check_white_refusal(run, case):
+    if case.treatment == "adapt":
+        for name, points in case.named_panels:
+            if min(white_responses(points)) <= 0:
+                reason = "white can't be adapted, since a Bradford response isn't above 0"
+                check_refused(run, 1, f"{name}: {reason}")
+                return f"{name} can't be adapted"
+
+    if case.treatment == "fit" and lights(case.target[:3] + case.source[3:]) == "white is outside":
+        reason = "the source's white is outside the target's triangle, so it can't be fitted"
+        check_refused(run, 1, reason)
+        return "can't be fitted"
+    return None
+
+
+def check_word_refusal(run, case, exact):
+    bits, shift = case.bits, case.wired_shift
+    if not all_fit(exact, 0, bits):
+        check_refused(run, 1, f"{words_for_need(exact, shift)}, and --bits is {bits}")
+        return "word too small"
+
+    if shift is not None and (harm := harm_to_gray(held_rows(exact, shift, bits), shift, case)):
+        need = words_for_need(exact, shift)
+        check_refused(run, 1, f"{need}, and holding them to {bits} would {harm} gray")
+        return f"{case.treatment}, spoiled"
+    return None
+
+
+def words_for_need(exact, shift):
+    if shift is None:
+        return f"the coefficients need at least {size_needed(exact, 0)} bits"
+    return f"at a shift of {shift} the coefficients need {size_needed(exact, shift)} bits"
+
+
+def check_named_size(run):
+    """Whatever a refusal is for, the word size that it names has to give a report."""
+    if (named := re.search(r"(\d+) bits", run.stderr)) and int(named[1]) <= 4096:
+        assert subprocess.run([*run.args, "--bits", named[1]], capture_output=True).returncode == 0
+
+
+# Running and drawing the cases.
+
+
+def run_program(case):
+    for name, points in case.named_panels:
+        with open(name, "w") as file:
+            file.writelines(f"{c} {x} {y}\n" for c, (x, y) in zip(CHANNELS + ["white"], points))
+    command = [os.environ["PROGRAM"], "source", "target", "--bits", str(case.bits)]
+    command += ["--input-bits", str(case.input_bits), "--white", case.choice]
+    if case.wired_shift is not None:
+        command += ["--shift", str(case.wired_shift)]
+    return subprocess.run(command, capture_output=True, text=True)
+
+
+def kind_of_report(report, case):
+    kind = f"{case.treatment}, held" if "Held at" in report else case.treatment
     return f"{kind}, exact for its inputs" if "Gray: exact for" in report else kind
+
+
+def check(case):
+    """Runs one case, and returns what kind it was."""
+    run = run_program(case)
+    check_named_size(run)
+    if kind := check_panel_refusal(run, case) or check_white_refusal(run, case):
+        return kind
+
+    exact, factor = exact_matrix(case)
+    if kind := check_word_refusal(run, case, exact):
+        return kind
+
+    assert (run.returncode, run.stderr) == (0, "")
+    check_whites_and_report(run.stdout, case, exact, factor)
+    return kind_of_report(run.stdout, case)
 
 
 def measured_panel():
@@ -375,7 +432,7 @@ def stretched_panel():
     return points
 
 
-def random_case():
+def random_panels_and_sizes():
     makers = random.choices([measured_panel, coarse_panel, stretched_panel], [2, 2, 1], k=2)
     source, target = [make() for make in makers]
     if random.random() < 0.5:
@@ -383,7 +440,7 @@ def random_case():
     return source, target, random.choice([1, 2, 3, 4, 8, 12, 16, 70]), random.choice([1, 10, 65])
 
 
-def close_case():
+def close_panels_and_sizes():
     """Nearly the same television twice, so that the inputs' size decides whether gray changes."""
     source = measured_panel()
     target = [[Fraction(n) + Fraction(random.randint(-3, 3), 10**4) for n in p] for p in source]
@@ -392,50 +449,71 @@ def close_case():
     return source, target, random.randint(6, 14), random.randint(6, 12)
 
 
-def check_each_choice(case, shift=None):
+def check_each_choice(panels_and_sizes, wired_shift=None):
+    """Runs a case for each choice of --white, and returns what kinds they were."""
+    kinds = set()
     for choice in CHOICES:
+        case = Case(*panels_and_sizes, choice, wired_shift)
         try:
-            yield check(*case, choice, shift)
+            kinds.add(check(case))
         except AssertionError:
-            print("failed on", case, choice, shift)
+            print("failed on", case)
             raise
+    return kinds
+
+
+def check_free_shifts():
+    kinds = set()
+    for _ in range(1500):
+        kinds |= check_each_choice(random_panels_and_sizes())
+    wanted = {
+        "out of range", "lie on one line", "white is outside", "white is on the",
+        "has no brightness", "source can't be adapted", "target can't be adapted",
+        "can't be fitted", "word too small", "shared white", "keep", "adapt", "fit",
+        "keep, exact for its inputs", "fit, exact for its inputs",
+    }
+    assert kinds == wanted, f"never came up: {wanted - kinds}, not expected: {kinds - wanted}"
+
+
+def check_wired_shifts():
+    """Most of these shifts are close to where the coefficients stop fitting."""
+    kinds = set()
+    for _ in range(1000):
+        _, _, bits, _ = drawn = random_panels_and_sizes()
+        shift = random.choice([0, max(bits - 2, 0), bits - 1, bits - 1, bits, bits + 8])
+        kinds |= check_each_choice(drawn, shift)
+    wanted = {"keep, held", "fit, held", "shared white, spoiled", "adapt, spoiled", "fit, spoiled"}
+    assert wanted <= kinds, f"never came up: {wanted - kinds}"
+
+
+def check_close_panels():
+    """At a shift of one less than its size, the word stops just short of 1."""
+    kinds = set()
+    for _ in range(300):
+        _, _, bits, _ = drawn = close_panels_and_sizes()
+        kinds |= check_each_choice(drawn, random.choice([None, bits - 1]))
+    exact_kinds = ["keep", "fit"] + [f"{kind}, held" for kind in CHOICES + ["shared white"]]
+    wanted = {f"{kind}, exact for its inputs" for kind in exact_kinds}
+    wanted |= {"shared white, spoiled", "adapt, spoiled"}
+    assert wanted <= kinds, f"never came up: {wanted - kinds}"
 
 
 def main():
     # Every coefficient is 0 here, so the accumulator is the smallest word that there is.
     source = [["1", "2/3"], ["1", "4/3"], ["0", "1/3"], ["2/3", "7/9"]]
     target = [["-1/3", "0"], ["1", "-1/3"], ["2/3", "4/3"], ["2/3", "1/15"]]
-    assert check(source, target, 1, 2, "keep") == "keep"
+    assert check(Case(source, target, bits=1, input_bits=2, choice="keep")) == "keep"
 
     random.seed(1)
     for choice in CHOICES:
-        assert check(measured_panel(), measured_panel(), 4096, 4096, choice) == choice
+        assert check(Case(measured_panel(), measured_panel(), 4096, 4096, choice)) == choice
 
-    kinds = Counter()
-    for _ in range(1500):
-        kinds.update(check_each_choice(random_case()))
-    assert len(kinds) == 15, f"some kind of case never came up: {kinds}"
-
-    # Most of these shifts are close to where the coefficients stop fitting.
-    for _ in range(1000):
-        _, _, bits, _ = case = random_case()
-        shift = random.choice([0, max(bits - 2, 0), bits - 1, bits - 1, bits, bits + 8])
-        kinds.update(check_each_choice(case, shift))
-    wanted = {"keep, held", "fit, held", "shared white, spoiled", "adapt, spoiled", "fit, spoiled"}
-    assert wanted <= set(kinds), f"some kind of case never came up: {kinds}"
-
-    # At this shift, the word stops just short of 1.
-    kinds = Counter()
-    for _ in range(300):
-        _, _, bits, _ = case = close_case()
-        kinds.update(check_each_choice(case, random.choice([None, bits - 1])))
-    exact_kinds = ["keep", "fit"] + [f"{kind}, held" for kind in CHOICES + ["shared white"]]
-    wanted = {f"{kind}, exact for its inputs" for kind in exact_kinds}
-    wanted |= {"shared white, spoiled", "adapt, spoiled"}
-    assert wanted <= set(kinds), f"some kind of case never came up: {kinds}"
-
+    check_free_shifts()
+    check_wired_shifts()
+    check_close_panels()
     for bits in [12, 4096]:
-        assert check(measured_panel(), measured_panel(), bits, 4096, "keep", 4096) == "keep, held"
+        case = Case(measured_panel(), measured_panel(), bits, 4096, "keep", wired_shift=4096)
+        assert check(case) == "keep, held"
 
 
 main()
