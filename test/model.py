@@ -49,6 +49,34 @@ class Case(NamedTuple):
         return self.treatment in ["shared white", "adapt"]
 
 
+class Integers(NamedTuple):
+    """An integer matrix, as a chip uses it."""
+
+    rows: list
+    shift: int
+
+    @property
+    def half(self):
+        return 2**self.shift // 2
+
+    @property
+    def sums(self):
+        return [sum(row) for row in self.rows]
+
+    def outputs(self, pixel):
+        half = self.half
+        return [(dot(row, pixel) + half) >> self.shift for row in self.rows]
+
+    def changes_gray(self, level):
+        return self.outputs([level] * 3) != [level] * 3
+
+    def clips_gray(self, level):
+        return not all(0 <= output <= level for output in self.outputs([level] * 3))
+
+
+# The model.
+
+
 def dot(a, b):
     return sum(x * y for x, y in zip(a, b))
 
@@ -135,32 +163,33 @@ def size_needed(exact, shift):
     return next(size for size in itertools.count(1) if all(fits(c, size) for c in rounded))
 
 
-def held_rows(exact, shift, bits):
+def held_integers(exact, shift, bits):
     ends = [-(2 ** (bits - 1)), 2 ** (bits - 1) - 1]
 
     def hold(number):
         return number if fits(number, bits) else min(ends, key=lambda end: abs(end - number))
 
-    return [[hold(number) for number in best_row(row, shift)] for row in exact]
+    return Integers([[hold(number) for number in best_row(row, shift)] for row in exact], shift)
 
 
-def changes_a_valid_gray(rows, shift, input_bits):
+def changes_a_valid_gray(chosen, input_bits):
     """Tries every gray of up to 12 bits, and the darkest and brightest of any larger size."""
     count = 2**input_bits
     levels = itertools.chain(range(min(count, 2048)), range(max(count - 2048, 0), count))
-    half = 2**shift // 2
-    return any((dot(row, [level] * 3) + half) >> shift != level for level in levels for row in rows)
+    return any(chosen.changes_gray(level) for level in levels)
 
 
-def harm_to_gray(rows, shift, case):
-    """What the rows do to gray that the case's treatment rules out, or None."""
-    if case.must_keep_gray and changes_a_valid_gray(rows, shift, case.input_bits):
+def harm_to_gray(chosen, case):
+    """What the integers do to gray that the case's treatment rules out, or None."""
+    if case.must_keep_gray and changes_a_valid_gray(chosen, case.input_bits):
         return "change"
-    level = 2 ** (shift + 8) - 1  # For fit, a gray counts even if it's too large for the inputs.
-    outputs = [(dot(row, [level] * 3) + 2**shift // 2) >> shift for row in rows]
-    if case.treatment == "fit" and not all(0 <= output <= level for output in outputs):
+    # For fit, a gray counts even if it's too large for the inputs.
+    if case.treatment == "fit" and chosen.clips_gray(2 ** (chosen.shift + 8) - 1):
         return "clip"
     return None
+
+
+# The report, a part at a time.
 
 
 def grid(section):
@@ -174,77 +203,151 @@ def is_rounded_up(printed, value):
     return is_plain and Fraction(printed) == Fraction(math.ceil(value * 10**places), 10**places)
 
 
-def check_report(report, exact, must_keep_gray, bits, input_bits, wired_shift):
-    fractions, decimals, integers, gray, error, accumulator, gamut = report.split("\n\n")
-    assert grid(fractions) == [[str(x) for x in row] for row in exact]  # in lowest terms
+def six_places(value):
+    units = math.floor(abs(value) * 10**6 + Fraction(1, 2))
+    return f"{'-' if value < 0 else ''}{units // 10**6}.{units % 10**6:06}"
+
+
+def check_report(report, case, exact, factor):
+    parts = report.split("\n\n")
+    whites = None if case.treatment == "shared white" else parts.pop(0)
+    fractions, decimals, integers, gray, error, accumulator, gamut = parts
+
+    chosen = read_integers(integers)
+    is_held = not all_fit(exact, chosen.shift, case.bits)
+    full = 2**case.input_bits - 1
+    levels = {0, 1, full // 2, full, random.randint(0, full)}
+    pixels = list(itertools.product(levels, repeat=3))
+
+    check_fractions(fractions, exact)
+    check_decimals(decimals, exact)
+    check_integers(integers, case, exact, chosen)
+    check_gray(gray, case, exact, chosen, is_held, levels)
+    check_error(error, exact, chosen, pixels)
+    check_accumulator(accumulator, case, chosen, pixels)
+    check_gamut(gamut, exact)
+    if whites is not None:
+        check_whites(whites, case, factor, chosen, is_held)
+
+
+def check_whites(part, case, factor, chosen, is_held):
+    caveat = ["  That's the exact matrix, but coefficients are held."] if is_held else []
+    if case.treatment == "keep":
+        assert part.split("\n") == [
+            "The whites differ: kept",
+            "  Colors keep their coordinates. See --white for the other choices.",
+            *caveat,
+        ]
+    elif case.treatment == "adapt":
+        assert part.split("\n") == [
+            "The whites differ: adapted",
+            "  The source's white becomes the target's, by the Bradford transform.",
+            *caveat,
+        ]
+    else:
+        assert not any(chosen.clips_gray(level) for level in [0, 1, 2, 3, 2**case.input_bits - 1])
+        assert part.split("\n") == [
+            "The whites differ: fitted",
+            f"  Colors keep their coordinates, at {six_places(factor)} times the brightness.",
+            *caveat,
+            f"  The integer matrix {words_for_white(chosen, case.target)}.",
+        ]
+
+
+def words_for_white(chosen, target):
+    light = [dot(parts, chosen.sums) for parts in zip(*lights(target))]
+    if not any(light):
+        return "turns white to black, which has no x or y"
+    return "puts white at x {}, y {}".format(*(six_places(part / sum(light)) for part in light))
+
+
+def check_fractions(part, exact):
+    assert grid(part) == [[str(x) for x in row] for row in exact]  # in lowest terms
+
+
+def check_decimals(part, exact):
     assert all(
         abs(Fraction(near) - x) <= Fraction(1, 2_000_000)
-        for rows in zip(grid(decimals), exact) for near, x in zip(*rows)
+        for rows in zip(grid(part), exact) for near, x in zip(*rows)
     )
 
-    assert f"in signed {bits}-bit words" in integers and f"With {input_bits}-bit in" in accumulator
-    half, shift = map(int, re.search(r"plus (\d+)\) >> (\d+)", integers).groups())
-    chosen = [[int(c) for c in row] for row in grid(integers)]
-    assert half == 2**shift // 2 and chosen == held_rows(exact, shift, bits)
-    if wired_shift is None:
+
+def read_integers(part):
+    shift = int(re.search(r"\) >> (\d+)", part)[1])
+    return Integers([[int(c) for c in row] for row in grid(part)], shift)
+
+
+def check_integers(part, case, exact, chosen):
+    bits, shift = case.bits, chosen.shift
+    assert f"in signed {bits}-bit words" in part and f"plus {chosen.half}) >> {shift}" in part
+    assert chosen == held_integers(exact, shift, bits)
+    if case.wired_shift is None:
         assert all_fit(exact, shift, bits) and not all_fit(exact, shift + 1, bits)
     else:
-        assert shift == wired_shift
+        assert shift == case.wired_shift
 
-    held = [
+    assert part.splitlines()[6:] == [
         f"  Held at {c} in place of {rounded}: {row_name} out, {column_name} in"
-        for row_name, row, exact_row in zip(CHANNELS, chosen, exact)
+        for row_name, row, exact_row in zip(CHANNELS, chosen.rows, exact)
         for column_name, c, rounded in zip(CHANNELS, row, best_row(exact_row, shift))
         if not fits(rounded, bits)
     ]
-    assert integers.splitlines()[6:] == held
 
-    def output(channel, pixel):
-        return (dot(chosen[channel], pixel) + half) >> shift
 
-    full = 2**input_bits - 1
-    levels = {0, 1, full // 2, full, random.randint(0, full)}
-    sums = [sum(row) for row in chosen]
-    sums_line = "  The rows add up to {}, {} and {}, where {} stands for 1.".format(*sums, 2**shift)
-    if (must_keep_gray and not held) or sums == [2**shift] * 3:
-        assert gray.startswith("Gray: exact") and f"adds up to {2**shift}," in gray
-        assert all(output(at, [level] * 3) == level for at in range(3) for level in levels)
-    elif not changes_a_valid_gray(chosen, shift, input_bits):
-        assert gray.splitlines() == [f"Gray: exact for {input_bits}-bit inputs", sums_line]
-    elif held:
-        unheld_sums = [sum(best_row(row, shift)) for row in exact]
-        assert gray.splitlines() == [
+def check_gray(part, case, exact, chosen, is_held, levels):
+    one = 2**chosen.shift
+    red, green, blue = chosen.sums
+    sums_line = f"  The rows add up to {red}, {green} and {blue}, where {one} stands for 1."
+    if (case.must_keep_gray and not is_held) or chosen.sums == [one] * 3:
+        assert part.startswith("Gray: exact") and f"adds up to {one}," in part
+        assert not any(chosen.changes_gray(level) for level in levels)
+    elif not changes_a_valid_gray(chosen, case.input_bits):
+        assert part.splitlines() == [f"Gray: exact for {case.input_bits}-bit inputs", sums_line]
+    elif is_held:
+        unheld_sums = [sum(best_row(row, chosen.shift)) for row in exact]
+        assert part.splitlines() == [
             "Gray: the whites differ, and coefficients are held",
             sums_line,
             "  With nothing held, they'd add up to {}, {} and {}.".format(*unheld_sums),
         ]
     else:
         nearest = "  Each is the nearest sum to the source's white."
-        assert gray.splitlines() == ["Gray: the whites differ", sums_line, nearest]
+        assert part.splitlines() == ["Gray: the whites differ", sums_line, nearest]
+
+
+def check_error(part, exact, chosen, pixels):
+    one = 2**chosen.shift
 
     def drift(channel, pixel):
-        return abs(Fraction(dot(chosen[channel], pixel), 2**shift) - dot(exact[channel], pixel))
+        return abs(Fraction(dot(chosen.rows[channel], pixel), one) - dot(exact[channel], pixel))
 
-    cases = list(itertools.product(range(3), itertools.product(levels, repeat=3)))
-    worst = max(drift(*case) for case in cases)
-    bound = re.search(r"at most (\S+)", error)[1]
-    assert is_rounded_up(bound, worst + Fraction(half, 2**shift))
-    assert all(abs(output(at, p) - dot(exact[at], p)) <= Fraction(bound) for at, p in cases)
+    worst = max(drift(channel, pixel) for channel in range(3) for pixel in pixels)
+    bound = re.search(r"at most (\S+)", part)[1]
+    assert is_rounded_up(bound, worst + Fraction(chosen.half, one))
+    errors = [out - dot(row, p) for p in pixels for out, row in zip(chosen.outputs(p), exact)]
+    assert max(map(abs, errors)) <= Fraction(bound)
     if worst == 0:
-        assert "coefficients are exact" in error
+        assert "coefficients are exact" in part
     else:
-        size, name, pixel = re.search(r"it's (\S+), in (\w+) out for the input (.*)\.", error).groups()
+        named = re.search(r"it's (\S+), in (\w+) out for the input (.*)\.", part)
+        size, name, pixel = named.groups()
         assert is_rounded_up(size, worst)
         assert drift(CHANNELS.index(name), [int(level) for level in pixel.split()]) == worst
 
-    running = [dot(chosen[at], pixel) + extra for at, pixel in cases for extra in (0, half)]
-    width = int(accumulator.split()[1])
+
+def check_accumulator(part, case, chosen, pixels):
+    sums = [dot(row, pixel) for row in chosen.rows for pixel in pixels]
+    running = sums + [total + chosen.half for total in sums]
+    width = int(part.split()[1])
     assert all(fits(total, width) for total in running)
     assert not all(fits(total, width - 1) for total in running)
-    assert f"from {min(running)} to {max(running)}." in accumulator
+    assert f"With {case.input_bits}-bit in" in part
+    assert f"from {min(running)} to {max(running)}." in part
 
-    listed = dict(re.findall(r"  (\w+) +needs (.*)", gamut))
-    assert gamut.endswith(": none\n") == (not listed)
+
+def check_gamut(part, exact):
+    listed = dict(re.findall(r"  (\w+) +needs (.*)", part))
+    assert part.endswith(": none\n") == (not listed)
     for color, pixel in COLORS.items():
         drives = dict(zip(CHANNELS, (dot(row, pixel) for row in exact)))
         overruns = re.findall(r"(\w+) (\S+)% (below zero|above full)", listed.get(color, ""))
@@ -252,53 +355,6 @@ def check_report(report, exact, must_keep_gray, bits, input_bits, wired_shift):
         for name, size, side in overruns:
             beyond = -drives[name] if side == "below zero" else drives[name] - 1
             assert is_rounded_up(size, 100 * beyond)
-
-
-def six_places(value):
-    units = math.floor(abs(value) * 10**6 + Fraction(1, 2))
-    return f"{'-' if value < 0 else ''}{units // 10**6}.{units % 10**6:06}"
-
-
-def check_fitted(whites, report, factor, target, input_bits):
-    integers = report.split("\n\n")[2]
-    half, shift = map(int, re.search(r"plus (\d+)\) >> (\d+)", integers).groups())
-    sums = [sum(map(int, row)) for row in grid(integers)]
-    for level in [0, 1, 2, 3, 2**input_bits - 1]:
-        assert all(0 <= (total * level + half) >> shift <= level for total in sums)
-
-    light = [dot(parts, sums) for parts in zip(*lights(target))]
-    if any(light):
-        white = "puts white at x {}, y {}".format(*(six_places(part / sum(light)) for part in light))
-    else:
-        white = "turns white to black, which has no x or y"
-    assert whites == (
-        "The whites differ: fitted\n"
-        f"  Colors keep their coordinates, at {six_places(factor)} times the brightness.\n"
-        f"  The integer matrix {white}."
-    )
-
-
-def check_whites_and_report(stdout, case, exact, factor):
-    treatment, target, input_bits = case.treatment, case.target, case.input_bits
-    shares_white = treatment == "shared white"
-    whites, report = (None, stdout) if shares_white else stdout.split("\n\n", 1)
-    check_report(report, exact, case.must_keep_gray, case.bits, input_bits, case.wired_shift)
-    if "Held at" in report and not shares_white:
-        lines = whites.split("\n")
-        assert lines[2:3] == ["  That's the exact matrix, but coefficients are held."]
-        whites = "\n".join(lines[:2] + lines[3:])
-    if treatment == "keep":
-        assert whites == (
-            "The whites differ: kept\n"
-            "  Colors keep their coordinates. See --white for the other choices."
-        )
-    elif treatment == "adapt":
-        assert whites == (
-            "The whites differ: adapted\n"
-            "  The source's white becomes the target's, by the Bradford transform."
-        )
-    elif treatment == "fit":
-        check_fitted(whites, report, factor, target, input_bits)
 
 
 # The refusals. Each check_*_refusal returns the kind of refusal that's due, or None if none is.
@@ -355,7 +411,7 @@ def check_word_refusal(run, case, exact):
         check_refused(run, 1, f"{words_for_need(exact, shift)}, and --bits is {bits}")
         return "word too small"
 
-    if shift is not None and (harm := harm_to_gray(held_rows(exact, shift, bits), shift, case)):
+    if shift is not None and (harm := harm_to_gray(held_integers(exact, shift, bits), case)):
         need = words_for_need(exact, shift)
         check_refused(run, 1, f"{need}, and holding them to {bits} would {harm} gray")
         return f"{case.treatment}, spoiled"
@@ -405,7 +461,7 @@ def check(case):
         return kind
 
     assert (run.returncode, run.stderr) == (0, "")
-    check_whites_and_report(run.stdout, case, exact, factor)
+    check_report(run.stdout, case, exact, factor)
     return kind_of_report(run.stdout, case)
 
 
