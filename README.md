@@ -1,15 +1,33 @@
 # keepgray
 
-Derives the exact matrix that converts linear light from one panel's primaries to another's, and
-picks integer coefficients that leave gray untinted.
+keepgray is a command for people who write a television's software. You give it the measured red,
+green, blue and white of two panels. It derives the exact matrix that converts linear light from one
+to the other, and picks the integer coefficients to load into a chip.
 
-    stet release -o out/keepgray
-    out/keepgray panels/bt2020.txt panels/bt709.txt --bits 12 --input-bits 10
+A gray has equal red, green and blue, and stays gray only if the matrix's three rows add up to the
+same sum. If you round the nine coefficients one by one, a row can gain or lose a step, which tints
+gray. keepgray rounds each row's numbers together, so that the row keeps its sum.
 
-The first file is the source panel, and the second is the target. `--bits` is the size of a
-coefficient, sign included. `--input-bits` is the size of an unsigned input, and is the same as
-`--bits` if you leave it out. Both can be from 1 to 4096. If an option is repeated, the last one
-wins, and the earlier values aren't checked. That example prints:
+## An example
+
+Each panel is described by a small file, with the x and y of its four colors. This is
+panels/bt709.txt, one of three samples:
+
+    # ITU-R BT.709, with a D65 white
+    red   0.640  0.330
+    green 0.300  0.600
+    blue  0.150  0.060
+    white 0.3127 0.3290
+
+From the project's top folder, build the command, and convert from BT.2020 to BT.709 with 12-bit
+coefficients and 10-bit inputs:
+
+```sh
+stet release -o out/keepgray
+out/keepgray panels/bt2020.txt panels/bt709.txt --bits 12 --input-bits 10
+```
+
+The second command prints this report:
 
     Exact matrix, for linear light
                                   red in                 green in                  blue in
@@ -49,7 +67,8 @@ wins, and the earlier values aren't checked. That example prints:
       Clip each output to its range after the shift.
 
 The `>>` is an arithmetic shift, which rounds down. Errors are measured before any clipping, in
-codes on the inputs' scale.
+codes on the inputs' scale. The worst error is a bound that allows half a code for the shift's
+rounding, so even a panel that's converted to itself may get "at most 0.5".
 
 "Gray: exact" holds for grays of any size. A *valid* gray has three equal inputs that fit
 `--input-bits`. If some row doesn't add up to 2^shift, but by too little to change any valid gray,
@@ -58,17 +77,50 @@ the report says so:
     Gray: exact for 8-bit inputs
       The rows add up to 1023, 1024 and 1024, where 1024 stands for 1.
 
-## When the whites differ
+## A panel's file
+
+Give the CIE 1931 x and y of each color, in any order. A number is a decimal or a fraction such as
+`1/3`, and every digit is kept. `#` starts a comment. A line, and its comment, ends at a line feed, a
+carriage return or the pair CR LF, and a file may mix them.
+
+Every x and y has to be from -2 to 2, ends included, which leaves room for imaginary primaries.
+Write other units as fractions: HDR10's `red 34000 16000` is `red 34000/50000 16000/50000`. A slip
+that stays inside the range, such as 0.064 for 0.64, can't be told from a measurement. Nor can a
+file that's cut short inside its last number, so check your numbers.
+
+A file, or a pipe, may have 65536 bytes, comments and all. A longer one is refused at once.
+
+A panel is refused if its primaries lie on one line, its white isn't strictly inside their triangle,
+or its white's y isn't above 0.
+
+## Options
+
+The first file is the source panel, and the second is the target.
+
+| Option | What it sets | Values | If it's left out |
+|-|-|-|-|
+| `--bits N` | The size of a coefficient's word, sign included | 1 to 4096 | It's required. |
+| `--input-bits N` | The size of an unsigned input | 1 to 4096 | It's the same as `--bits`. |
+| `--white CHOICE` | What to do if the whites differ | `keep`, `adapt` or `fit` | It's `keep`. |
+| `--shift N` | The shift, which all nine coefficients share | 0 to 4096 | It's the largest that fits. |
+
+If an option is repeated, the last one wins, and the earlier values aren't checked.
+
+### When the whites differ
 
 A measured panel almost never has the source's white. `--white` says what to do then, and the
 report begins by saying what was done. The rest of it is about the matrix that results. If the
 whites have equal values, the choice changes nothing.
 
 **`--white keep`** is the default. Use it when every color has to keep both its coordinates and its
-brightness, and you can accept that the brightest grays may clip and change tint. Here, white needs
-green 4.856% above full:
+brightness. Both whites count as equally bright, and gray keeps the source's tint, but the brightest
+grays may clip and change tint. Here, white needs green 4.856% above full:
 
-    out/keepgray panels/dci-p3.txt panels/bt709.txt --bits 12 --white keep
+```sh
+out/keepgray panels/dci-p3.txt panels/bt709.txt --bits 12 --white keep
+```
+
+The report begins:
 
     The whites differ: kept
       Colors keep their coordinates. See --white for the other choices.
@@ -78,7 +130,11 @@ transform. Use it when gray should be the panel's own, at full brightness. Every
 comes out exactly as it went in, and the other colors' coordinates move with the white. A white is
 refused if one of its three Bradford responses isn't above 0, which takes a strongly colored one.
 
-    out/keepgray panels/dci-p3.txt panels/bt709.txt --bits 12 --white adapt
+```sh
+out/keepgray panels/dci-p3.txt panels/bt709.txt --bits 12 --white adapt
+```
+
+The report begins:
 
     The whites differ: adapted
       The source's white becomes the target's, by the Bradford transform.
@@ -89,7 +145,11 @@ No gray is clipped, though other colors may be. It nearly always dims, but with 
 it may brighten. A source's white that's outside the target's triangle is refused, and one on an
 edge is taken.
 
-    out/keepgray panels/dci-p3.txt panels/bt709.txt --bits 12 --white fit
+```sh
+out/keepgray panels/dci-p3.txt panels/bt709.txt --bits 12 --white fit
+```
+
+The report begins:
 
     The whites differ: fitted
       Colors keep their coordinates, at 0.953693 times the brightness.
@@ -98,13 +158,17 @@ edge is taken.
 That x and y are what a calibrator would measure, with each channel driven in proportion to its
 integer row's sum.
 
-## When the chip's shift is wired in
+### When the chip's shift is wired in
 
 The command picks the largest shift at which every coefficient fits. `--shift N`, from 0 to 4096,
 makes it use N instead, with any choice of `--white`. A coefficient that's then too large for the
 word is held at the nearer end of the word's range, as a chip's register would hold it:
 
-    out/keepgray panels/dci-p3.txt panels/bt709.txt --bits 12 --input-bits 10 --shift 11
+```sh
+out/keepgray panels/dci-p3.txt panels/bt709.txt --bits 12 --input-bits 10 --shift 11
+```
+
+The report's integer matrix is then:
 
     Integer matrix, in signed 12-bit words
                  red in  green in  blue in
@@ -129,45 +193,49 @@ Holding never gets to spoil a gray that's promised. With a shared white or `adap
 refused just if a valid gray would change, so the answer can depend on `--input-bits`. With `fit` and
 whites that differ, it's refused if a held row adds up to less than 0 or more than 2^N.
 
-    out/keepgray panels/bt2020.txt panels/bt709.txt --bits 12 --shift 11
+```sh
+out/keepgray panels/bt2020.txt panels/bt709.txt --bits 12 --shift 11
+```
+
+That prints this message, and exits with 1:
 
     keepgray: at a shift of 11 the coefficients need 13 bits, and holding them to 12 would change gray
 
 A word that's too small at every shift is refused too, with the smallest size at which nothing
-would be held:
+would be held. With `--bits 2`, the message is:
 
     keepgray: at a shift of 11 the coefficients need 13 bits, and --bits is 2
 
-## A panel's file
+## Exit codes
 
-Give the CIE 1931 x and y of each color, in any order. A number is a decimal or a fraction such as
-`1/3`, and every digit is kept. `#` starts a comment. A line, and its comment, ends at a line feed, a
-carriage return or the pair CR LF, and a file may mix them. There are three samples in panels/.
+| Code | What happened |
+|-|-|
+| 0 | The report was printed. |
+| 1 | A panel is refused, a white can't be adapted or fitted, the word is too small at every shift, or holding would spoil gray. |
+| 2 | The command line is wrong, or a file can't be read, is too large or has a mistake. |
+| 3 | The report couldn't be written. |
+| 141 | The output went to a pipe that was closed early. There's no message. |
 
-    # ITU-R BT.709, with a D65 white
-    red   0.640  0.330
-    green 0.300  0.600
-    blue  0.150  0.060
-    white 0.3127 0.3290
-
-Every x and y has to be from -2 to 2, ends included, which leaves room for imaginary primaries.
-Write other units as fractions: HDR10's `red 34000 16000` is `red 34000/50000 16000/50000`. A slip
-that stays inside the range, such as 0.064 for 0.64, can't be told from a measurement. Nor can a
-file that's cut short inside its last number, so check your numbers.
-
-A file, or a pipe, may have 65536 bytes, comments and all. A longer one is refused at once.
-
-The exit code is 1 if a panel is refused, a white can't be adapted or fitted, the word is too small
-at every shift, or holding would spoil gray. It's 2 for a bad command line or a file that can't be
-read, is too large or has a mistake, and 3 if the report couldn't be written. A pipe that's closed
-early ends the command quietly, with 141.
+Both files are judged first, then the whites, then the word, and then the shift.
 
 ## What's proved
 
+Stet's prover checks the program's claims for every input. These are the promises that matter most:
+
+- When two panels share a white, or with `adapt`, every valid gray comes out exactly as it went in.
+  With `--shift`, that's checked on every call, and a shift that would break it is refused.
+- Every coefficient fits the word, and no valid input overflows the stated accumulator.
+- No output for a valid input is further off than the stated worst error.
+- Primaries on one line, or a white outside their triangle, are refused.
+
+How the command joins its steps up, its exit codes, and most of the report's words and layout are
+[only tested](#whats-only-tested).
+
+### The full list
+
 These hold for all coordinates from -2 to 2, all word sizes from 1 to 4096, any `--shift` or none,
-and each choice of `--white` unless one is named. They cover each step, but how the command joins
-the steps up is only tested. Where a rule says that a value is "found", working it out is proved,
-and printing it is only tested.
+and each choice of `--white` unless one is named. Where a rule says that a value is "found", working
+it out is proved, and printing it is only tested.
 
 **Reading**
 - A number gets exactly the value that it's written with. Every decimal and fraction is accepted as
@@ -210,7 +278,7 @@ integers follow it only to within the worst error, which can be hundreds of code
 
 **Gray**
 
-Outputs are taken before any clipping.
+Outputs are taken before any clipping, so a gray that comes out above full counts as changed.
 - With a shared white or `adapt`, every valid gray comes out exactly as it went in, on all three
   outputs. If nothing is held, so does a gray of any size.
 - With `fit` and whites that differ, no gray of any size is clipped: each output is from 0 to the
@@ -290,3 +358,20 @@ random pairs of panels, 1,000 more at a wired shift and 300 that are nearly equa
 against a separate model in Python. It tries every valid gray of up to 12 bits, and each word size
 that a refusal names. test/large.sh, test/large_whites.sh and test/large_shift.sh run words of 4096
 bits, a shift of 4096, and files that long coordinates fill to 65536 bytes.
+
+## Working on the code
+
+These two commands prove the claims, and run the tests and scripts:
+
+```sh
+stet prove --thorough
+stet test --thorough --scripts
+```
+
+Start reading at `run` in src/main.stet. It reads each panel (src/panel_file.stet and
+src/panel.stet), derives the exact matrix (src/whites.stet), picks the integers (src/chip.stet) and
+words the report (src/report.stet). src/gray.stet says what's promised for gray and how it's judged.
+The longer proofs are in src/proofs/.
+
+A module's tests are beside it. Those of the whole command are in src/command/, with a file for each
+subject, and the reports that they expect are in test/reports/.
