@@ -4,9 +4,9 @@ keepgray is a command for people who write a television's software. You give it 
 green, blue and white of two panels. It derives the exact matrix that converts linear light from one
 to the other, and picks the integer coefficients to load into a chip.
 
-A gray has equal red, green and blue, and stays gray only if the matrix's three rows add up to the
-same sum. If you round the nine coefficients one by one, a row can gain or lose a step, which tints
-gray. keepgray rounds each row's numbers together, so that the row keeps its sum.
+A gray has equal red, green and blue, and stays gray as long as the matrix's three rows add up to
+the same sum. If you round the nine coefficients one by one, a row can gain or lose a step, which
+tints gray. keepgray rounds each row's numbers together, so that the row keeps its sum.
 
 ## An example
 
